@@ -1,0 +1,36 @@
+// A candidate route, and the values that it's made of.
+import addr
+import ./source { Span }
+
+// The number of an autonomous system, which is one of the networks on a path.
+pub type Asn = u32
+pub type Preference = u32
+
+pub data Community { high: u16, low: u16 }
+
+// The parts of a route that a policy can rewrite. A path starts with the nearest network.
+pub data Attributes { preference: Preference, path: List<Asn>, communities: Set<Community> }
+
+pub data Route { name: Text, destination: addr.Net, attributes: Attributes, span: Span }
+
+// Reads digits such as "64500".
+pub fn parse_u32(digits: Str) -> u32? { u32.of(try digits.parse_digits(10)) }
+
+// Reads a community such as "64500:100".
+pub fn parse_community(word: Str) -> Community? {
+  (high, some(low)) = word.cut(':') else return none
+  Community { high: try u16.of(try parse_u32(high)), low: try u16.of(try parse_u32(low)) }
+}
+
+pub fn Community.text(self) -> Text { "{@high}:{@low}" }
+
+pub fn path_text(path: [Asn]) -> Text { "[{path.map(asn => "AS{asn}").join(", ")}]" }
+
+pub fn communities_text(communities: Set<Community>) -> Text {
+  in_order = communities.keys().sorted_by(community => (community.high, community.low))
+  "\{{in_order.map(community => community.text()).join(", ")}}"
+}
+
+pub fn Attributes.text(self) -> Text {
+  "preference {@preference}, path {path_text(@path)}, communities {communities_text(@communities)}"
+}

@@ -1,0 +1,47 @@
+// Each route, or else each problem, with its line.
+fn summary(text: Str) -> List<Text> {
+  routes = parse(0, text) catch e {
+    return e.all.map(p => "{p.span.line} `{text[p.span.start..p.span.end]}` {p.message}")
+  }
+
+  routes.map(r => "{r.span.line} {r.name} {r.destination} {r.attributes.text()}")
+}
+
+test "routes are read with their lines" {
+  text = "\u{feff}# routes\r\n\r\n"
+    + "isp-a 10.0.0.0/8 preference 100 path AS1 2 communities 2:1 1:9 2:1 # best\r\n"
+    + "\tlocal  2001:DB8::/32  preference 4294967295"
+  expect summary(text) == [
+    "3 isp-a 10.0.0.0/8 preference 100, path [AS1, AS2], communities \{1:9, 2:1}",
+    "4 local 2001:db8::/32 preference 4294967295, path [], communities \{}",
+  ]
+  expect summary("").is_empty()
+}
+
+test "every wrong line is reported, at the word that's wrong" {
+  text = """
+    é 10.0.0.0/8 preference 1
+    a 10.0.0.1/8 preference 1
+    a 10.0.0.0/8
+    a 10.0.0.0/8 preference 4294967296
+    a 10.0.0.0/8 preference 1 path AS4294967296
+    a 10.0.0.0/8 preference 1 communities 1:65536
+    a 10.0.0.0/8 preference 1 AS1
+    """
+  expect summary(text) == [
+    "1 `é` expected a name made of letters, digits and _ - . :",
+    "2 `10.0.0.1/8` expected a destination such as 192.0.2.0/24, with no host bits set",
+    "3 `` expected `preference`",
+    "4 `4294967296` expected a preference from 0 to 4294967295",
+    "5 `AS4294967296` expected `communities`, or an AS number from 0 to 4294967295",
+    "6 `1:65536` expected a community from 0:0 to 65535:65535",
+    "7 `AS1` expected `path`, `communities` or the end of the line",
+  ]
+}
+
+test "a name is used once for each destination, however that's spelled" {
+  expect summary("a ::/0 preference 1\na 0.0.0.0/0 preference 1\na 0::0/0 preference 2")
+    == ["3 `a` line 1 already has a route named a to ::/0"]
+}
+
+test "any text is read or refused" (text: Text) { _ = summary("a 10.0.0.0/8 preference {text}") }
