@@ -19,15 +19,22 @@ pub fn Pattern.sequence(parts: [Pattern]) -> Pattern {
   Pattern { steps: parts.flat_map(part => part.steps) }
 }
 
-pub fn Pattern.either(self, other: Pattern) -> Pattern {
-  var steps: List<Step> = [:fork(@steps.size + 2)]
-  steps.extend(@steps)
-  steps.push(:jump(other.steps.size + 1))
-  steps.extend(other.steps)
+pub fn Pattern.choice(options: [Pattern]) -> Pattern {
+  require not options.is_empty()
+
+  size = options.sum(option => option.steps.size + 2) - 2
+  var steps = List<Step>()
+  for option in options[..options.size - 1] {
+    steps.push(:fork(option.steps.size + 2))
+    steps.extend(option.steps)
+    steps.push(:jump(size - steps.size))
+  }
+
+  steps.extend(options[options.size - 1].steps)
   Pattern { steps }
 }
 
-pub fn Pattern.optional(self) -> Pattern { @either(Pattern { steps: [] }) }
+pub fn Pattern.optional(self) -> Pattern { Pattern.choice([self, Pattern { steps: [] }]) }
 
 pub fn Pattern.repeated(self) -> Pattern {
   var steps = @steps

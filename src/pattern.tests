@@ -7,6 +7,7 @@ type Shape =
   | empty
   | then(Shape, Shape)
   | either(Shape, Shape)
+  | one_of_three(Shape, Shape, Shape)
   | optional(Shape)
   | repeated(Shape)
 
@@ -17,7 +18,8 @@ fn build(shape: Shape) -> Pattern {
     :any_one => Pattern.any_one()
     :empty => Pattern.sequence([])
     :then(a, b) => Pattern.sequence([build(a), build(b)])
-    :either(a, b) => build(a).either(build(b))
+    :either(a, b) => Pattern.choice([build(a), build(b)])
+    :one_of_three(a, b, c) => Pattern.choice([build(a), build(b), build(c)])
     :optional(a) => build(a).optional()
     :repeated(a) => build(a).repeated()
   }
@@ -32,6 +34,7 @@ fn fits(shape: Shape, path: [Asn]) -> Bool {
     :empty => path.is_empty()
     :then(a, b) => any cut in 0..=path.size { fits(a, path[..cut]) and fits(b, path[cut..]) }
     :either(a, b) => fits(a, path) or fits(b, path)
+    :one_of_three(a, b, c) => fits(a, path) or fits(b, path) or fits(c, path)
     :optional(a) => path.is_empty() or fits(a, path)
     :repeated(a) => fits(a, path)
       or any cut in 1..path.size { fits(a, path[..cut]) and fits(shape, path[cut..]) }

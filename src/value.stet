@@ -1,0 +1,78 @@
+// The policy language's types and values.
+import addr
+import ./pattern { Pattern }
+import ./route { Asn, Community }
+import ./sets { AsnSet, PrefixSet }
+
+// A type is written by its name. `noun` is for messages.
+pub table Type  | noun: Str {
+  number        | "a number"
+  bool          | "a bool"
+  asn           | "an asn"
+  community     | "a community"
+  prefix        | "a prefix"
+  path          | "a path"
+  pattern       | "a pattern"
+  asn_set       | "an asn_set"
+  community_set | "a community_set"
+  prefix_set    | "a prefix_set"
+}
+
+// Sets and patterns can be large and are used for every route, so they're shared and not copied.
+pub type Value =
+  | number(Int)
+  | bool(Bool)
+  | asn(Asn)
+  | community(Community)
+  | prefix(addr.Net)
+  | path(List<Asn>)
+  | pattern(Frozen<Pattern>)
+  | asn_set(Frozen<AsnSet>)
+  | community_set(Frozen<Set<Community>>)
+  | prefix_set(Frozen<PrefixSet>)
+
+pub fn type_of(value: Value) -> Type {
+  match value {
+    :number(_) => :number
+    :bool(_) => :bool
+    :asn(_) => :asn
+    :community(_) => :community
+    :prefix(_) => :prefix
+    :path(_) => :path
+    :pattern(_) => :pattern
+    :asn_set(_) => :asn_set
+    :community_set(_) => :community_set
+    :prefix_set(_) => :prefix_set
+  }
+}
+
+// The type of set that can be made from a member, or a smaller set, of this type.
+pub table set_type(member: Type) -> Type? {
+  :asn or :asn_set             => :asn_set
+  :community or :community_set => :community_set
+  :prefix or :prefix_set       => :prefix_set
+  else                         => none
+}
+
+pub fn empty_set(set: Type) -> Value? {
+  match set {
+    :asn_set => :asn_set(Frozen.of(AsnSet([])))
+    :community_set => :community_set(Frozen.of(Set()))
+    :prefix_set => :prefix_set(Frozen.of(PrefixSet([])))
+    else => none
+  }
+}
+
+// The value as a policy would write it. It's none for those that are better known by their names.
+pub fn Value.text(self) -> Text? {
+  match self {
+    :number(number) => "{number}"
+    :bool(holds) => "{holds}"
+    :asn(asn) => "AS{asn}"
+    :community(community) => community.text()
+    :prefix(prefix) => "{prefix}"
+    :path(path) => route.path_text(path)
+    :community_set(set) => route.communities_text(set.value)
+    :pattern(_) | :asn_set(_) | :prefix_set(_) => none
+  }
+}
