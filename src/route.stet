@@ -16,6 +16,11 @@ pub data Route { name: Text, destination: addr.Net, attributes: Attributes, span
 // Reads digits such as "64500".
 pub fn parse_u32(digits: Str) -> u32? { u32.of(try digits.parse_digits(10)) }
 
+// Reads a prefix such as "192.0.2.0/24". A length that's left out is a mistake, and not a /32.
+pub fn parse_prefix(word: Str) -> addr.Net? {
+  if word.has('/') { addr.parse_net(word) } else { none }
+}
+
 // Reads a community such as "64500:100".
 pub fn parse_community(word: Str) -> Community? {
   (high, some(low)) = word.cut(':') else return none

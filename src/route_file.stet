@@ -2,7 +2,7 @@
 //
 //     NAME DESTINATION preference NUMBER [path ASN...] [communities COMMUNITY...]
 import addr
-import ./route { Asn, Attributes, Community, Route, parse_community, parse_u32 }
+import ./route { Asn, Attributes, Community, Route, parse_community, parse_prefix, parse_u32 }
 import ./source { Problem, Problems, Span }
 
 const blanks = ascii_set(" \t\r")
@@ -49,8 +49,7 @@ fn parse_name(word: Str) -> Text? {
 fn Line.read_route(edit self) -> Route {
   span = @span
   name = @read("a name made of letters, digits and _ - . :", parse_name)
-  destination =
-    @read("a destination such as 192.0.2.0/24, with no host bits set", word => addr.parse_net(word))
+  destination = @read("a destination such as 192.0.2.0/24, with no host bits set", parse_prefix)
   if not @eat("preference") { fail @expected("`preference`") }
   preference = @read("a preference from 0 to 4294967295", parse_u32)
 

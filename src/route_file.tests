@@ -27,6 +27,7 @@ test "every wrong line is reported, at the word that's wrong" {
     a 10.0.0.0/8 preference 1 path AS4294967296
     a 10.0.0.0/8 preference 1 communities 1:65536
     a 10.0.0.0/8 preference 1 AS1
+    a 10.0.0.0 preference 1
     """
   expect summary(text) == [
     "1 `é` expected a name made of letters, digits and _ - . :",
@@ -36,6 +37,7 @@ test "every wrong line is reported, at the word that's wrong" {
     "5 `AS4294967296` expected `communities`, or an AS number from 0 to 4294967295",
     "6 `1:65536` expected a community from 0:0 to 65535:65535",
     "7 `AS1` expected `path`, `communities` or the end of the line",
+    "8 `10.0.0.0` expected a destination such as 192.0.2.0/24, with no host bits set",
   ]
 }
 
