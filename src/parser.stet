@@ -1,14 +1,17 @@
-// Parses a policy file by recursive descent, and stops at its first mistake.
-part parser_expressions
+// Parses policy files by recursive descent.
+part parser_expressions, parser_statements
 
 import addr
 import ./lexer { Token }
 import ./operator { Binary, Unary }
 import ./pattern { Pattern }
 import ./sets { AsnRange, AsnSet, PrefixRange, PrefixSet }
-import ./source { Problem, Span }
-import ./syntax { Attribute, Connective, Expression, Form }
-import ./value { Value }
+import ./source { File, Problem, Problems, Span }
+import ./syntax {
+  Assignment, Attribute, Branch, Call, Connective, Constant, Declarations, Expression, Form,
+  Handler, Name, Parameter, Policy, Statement, Verdict,
+}
+import ./value { Type, Value }
 
 // The later stages recurse over the tree, so it has to fit on the stack.
 const max_nesting = 200
@@ -19,6 +22,22 @@ const keywords: List<Text> = [
 ]
 
 type Parser { tokens: List<Token>, at: Size = 0 }
+
+// Gathers the declarations of all the files. Fails with the first mistake in each.
+pub fn parse(files: [File]) -> Declarations {
+  var found = Declarations {}, problems = List<Problem>()
+  for index, file in files {
+    parse_file(index, file.text, edit found) catch problem { problems.push(problem) }
+  }
+
+  if not problems.is_empty() { fail Problems { all: problems } }
+  found
+}
+
+fn parse_file(file: Size, text: Str, edit found: Declarations) {
+  var parser = Parser { tokens: lexer.tokenize(file, text) }
+  parser.declarations(edit found) catch TooDeep {} { fail too_deep(parser.next().span) }
+}
 
 fn Parser.next(self) -> read Token { @tokens[@at] }
 

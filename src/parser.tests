@@ -43,3 +43,49 @@ test "deep nesting is refused" {
   expect parsed("1{" + 1".repeat(5000)}") == "this is nested more than 200 levels deep"
   expect parsed("/{each("(", "\{").repeat(5000)}") fails TooDeep {}
 }
+
+fn mistakes(texts: [Str]) -> List<Text> {
+  _ = parse(texts.map(text => File { name: "", text })) catch e {
+    return e.all.map(problem => "{problem.span.file}:{problem.span.line} {problem.message}")
+  }
+
+  []
+}
+
+test "declarations and statements" {
+  text = `
+    let a: asn = AS1
+    policy p(b: bool, n: number) {
+      if b { prepend a, a } else if n > 1 { preference -= n } else { path = [] }
+      call q { on accept { communities += 1:1 } on decline {} }
+      reject
+    }
+    `
+  found = parse([File { name: "", text }])
+  expect found.constants.map(constant => constant.holds) == [:asn]
+  [policy] = found.policies else panic("one policy")
+  expect policy.parameters.map(parameter => parameter.holds) == [:bool, :number]
+  expect policy.body is [:branch([_, _], [:assign(_)]), :call(_), :decide(:reject, _)]
+  expect policy.end.line == 6
+}
+
+test "the first mistake in each file is reported" {
+  expect mistakes(["let", "", "policy p \{\n accept\n", "policy path \{}"]) == [
+    "0:1 expected a name that isn't reserved, but found the end of the file",
+    "2:2 expected a statement or `}`, but found the end of the file",
+    "3:1 expected a name that isn't reserved, but found `path`",
+  ]
+}
+
+test "statements that make no sense" {
+  expect mistakes([`policy p { destination = ::/0 }`])
+    == ["0:1 a route's destination can't be changed"]
+  expect mistakes([`policy p { path += AS1 }`]) == ["0:1 to add to the path, use `prepend`"]
+  expect mistakes([`policy p { call q { on accept {} on accept {} } }`])
+    == ["0:1 this call already has `on accept`"]
+}
+
+test "deep blocks are refused" {
+  expect mistakes(["policy p \{{" if true \{".repeat(5000)}"])
+    == ["0:1 this is nested more than 200 levels deep"]
+}
