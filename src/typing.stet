@@ -1,0 +1,142 @@
+// Gives expressions their types. Along the way, it works out each part that depends on neither the
+// route nor a parameter, so that a large set or a pattern is built once and not for every route.
+import ./operator { Binary, Gather, Unary }
+import ./source { Problem, Span }
+import ./syntax { Connective, Expression, Form }
+import ./value { Type, Value }
+
+// A parameter has no value yet, and nor does a constant that has a mistake in it.
+pub data Binding { holds: Type, value: Value? = none }
+
+pub data Typer {
+  names: Map<Text, Binding> = Map(),
+  has_route: Bool = false,
+  problems: List<Problem> = [],
+}
+
+pub fn Typer.report(edit self, span: Span, message: Str) {
+  @problems.push(Problem { span, message })
+}
+
+// Reports a problem unless the expression has this type. `what` is the thing that needs it.
+pub fn Typer.demand(edit self, edit expression: Expression, wanted: Type, what: Str) {
+  found = @infer(edit expression, wanted) else return
+  if found != wanted {
+    @report(expression.span, "{what} has to be {wanted.noun}, but this is {found.noun}")
+  }
+}
+
+// Returns none after reporting a problem. `hint` only settles what type `{}` has.
+pub fn Typer.infer(edit self, edit expression: Expression, hint: Type? = none) -> Type? {
+  span = expression.span
+  found = try match edit expression.form {
+    :literal(constant) => some(value.type_of(constant))
+    :empty_set => some(value.set_type(hint else :community) else :community_set)
+    :attribute(attribute) => {
+      if not @has_route {
+        @report(span, "a constant can't depend on the route's {attribute.name}")
+      }
+
+      some(attribute.holds)
+    }
+    :name(name) => @infer_name(span, name)
+    :unary(operator, operand) => @infer_unary(span, operator, edit operand)
+    :binary(operator, left, right) => @infer_binary(span, operator, edit left, edit right)
+    :gather(gather, parts) => @infer_gather(gather, edit parts)
+    :logic(connective, operands) => {
+      for edit operand in operands {
+        @demand(edit operand, :bool, "each side of `{connective.word}`")
+      }
+
+      some(Type.bool)
+    }
+  }
+
+  known = @constant_value(expression.form, found) catch _ {
+    @report(span, "this doesn't fit in a 64-bit number")
+    return none
+  }
+
+  if known is some(constant) { expression.form = :literal(constant) }
+  found
+}
+
+fn Typer.infer_name(edit self, span: Span, name: Str) -> Type? {
+  if @names.get(name) is some(binding) { return binding.holds }
+  @report(span, "there's no constant or parameter named `{name}`")
+  none
+}
+
+fn Typer.infer_unary(edit self, span: Span, operator: Unary, edit operand: Expression) -> Type? {
+  found = try @infer(edit operand, :asn_set)
+  result_type = operator.result_type(found)
+  if result_type is none {
+    @report(span, "`{operator.symbol}` can't be used on {found.noun}")
+  }
+
+  result_type
+}
+
+fn Typer.infer_binary(
+  edit self,
+  span: Span,
+  operator: Binary,
+  edit left: Expression,
+  edit right: Expression,
+) -> Type? {
+  left_type = @infer(edit left)
+  right_type = @infer(edit right, if left_type == :path { :asn_set } else { left_type })
+  (a, b) = (try left_type, try right_type)
+  result_type = operator.result_type(a, b)
+  if result_type is none {
+    @report(span, "`{operator.symbol}` can't be used on {a.noun} and {b.noun}")
+  }
+
+  result_type
+}
+
+fn Typer.infer_gather(edit self, gather: Gather, edit parts: List<Expression>) -> Type? {
+  var whole: Type? = none, is_valid = true
+  for edit part in parts {
+    found = @infer(edit part, if gather is :set { whole } else { :asn_set }) else {
+      is_valid = false
+      continue
+    }
+
+    implied = gather.result_type(found)
+    whole = whole else implied
+    if implied is none or implied != whole {
+      @report(part.span, "{found.noun} can't be part of {whole?.noun else gather.noun}")
+      is_valid = false
+    }
+  }
+
+  if is_valid { whole } else { none }
+}
+
+// The value of an expression whose operands have already been worked out, if they all have.
+fn Typer.constant_value(self, form: Form, holds: Type) -> Value? {
+  match form {
+    :literal(_) | :attribute(_) => none
+    :empty_set => value.empty_set(holds)
+    :name(name) => (try @names.get(name)).value
+    :unary(operator, operand) => operator.apply(try literal(operand))
+    :binary(operator, left, right) => operator.apply(try literal(left), try literal(right))
+    :gather(gather, parts) => gather.apply(try literals(parts))
+    :logic(connective, operands) => settled(connective, try literals(operands))
+  }
+}
+
+fn settled(connective: Connective, operands: [Value]) -> Value {
+  does_stop = operands.any(operand => operand is :bool(holds) and holds == connective.stops_at)
+  :bool(does_stop == connective.stops_at)
+}
+
+pub fn literal(expression: Expression) -> Value? {
+  if expression.form is :literal(constant) { constant } else { none }
+}
+
+fn literals(expressions: [Expression]) -> List<Value>? {
+  values = expressions.filter_map(literal)
+  if values.size == expressions.size { values } else { none }
+}
