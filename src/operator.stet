@@ -39,6 +39,8 @@ pub table Gather | noun: Str {
 // A sum or a difference doesn't fit in 64 bits.
 pub data Overflow {}
 
+pub fn Overflow.message(self) -> Text { "this doesn't fit in a 64-bit number" }
+
 pub fn Binary.result_type(self, left: Type, right: Type) -> Type? {
   match (self, left, right) {
     (:equal | :not_equal, :pattern | :asn_set | :prefix_set, _) => none

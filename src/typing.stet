@@ -52,8 +52,8 @@ pub fn Typer.infer(edit self, edit expression: Expression, hint: Type? = none) -
     }
   }
 
-  known = @constant_value(expression.form, found) catch _ {
-    @report(span, "this doesn't fit in a 64-bit number")
+  known = @constant_value(expression.form, found) catch overflow {
+    @report(span, overflow.message())
     return none
   }
 
