@@ -122,7 +122,7 @@ fn Checker.check_block(edit self, edit block: List<Statement>) {
 fn Checker.check_call(edit self, edit call: Call) {
   name = call.policy.text
   @calls.push(call.policy)
-  signature = @signatures.get(name)
+  signature = copy @signatures.get(name)
   if signature is some(parameters) and parameters.size == call.arguments.size {
     for at, parameter in parameters {
       @typer.demand(edit call.arguments[at], parameter.holds, "`{parameter.name.text}` of `{name}`")

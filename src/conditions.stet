@@ -27,8 +27,8 @@ pub fn Scope.evaluate(self, expression: Expression) -> Value {
     :empty_set => panic("the checker makes an empty set a literal")
     :attribute(:destination) => :prefix(@destination)
     :attribute(:preference) => :number(@attributes.preference)
-    :attribute(:path) => :path(@attributes.path)
-    :attribute(:communities) => :community_set(Frozen.of(@attributes.communities))
+    :attribute(:path) => :path(copy @attributes.path)
+    :attribute(:communities) => :community_set(Frozen.of(copy @attributes.communities))
     :name(name) => {
       at = @parameters.find_where(parameter => parameter.name.text == name)
         else panic("the checker leaves only the names of parameters")

@@ -7,17 +7,22 @@ fn Parser.expressions(edit self, close: Str) -> List<Expression> {
   items
 }
 
-fn Parser.expression(edit self) -> Expression { @joined(:any_of) }
+fn Parser.expression(edit self) -> Expression {
+  var operands: List<Expression> = [@conjunction()]
+  while @eat("or") { operands.push(@conjunction()) }
+  @joined(:any_of, operands)
+}
 
-// Parses operands with `and` or `or` between them.
-fn Parser.joined(edit self, connective: Connective) -> Expression {
-  start = @next().span
-  var operands = List<Expression>()
-  while operands.is_empty() or @eat(connective.word) {
-    operands.push(if connective is :any_of { @joined(:all_of) } else { @negation() })
-  }
+fn Parser.conjunction(edit self) -> Expression {
+  var operands: List<Expression> = [@negation()]
+  while @eat("and") { operands.push(@negation()) }
+  @joined(:all_of, operands)
+}
 
-  if operands.size == 1 { operands.remove(0) } else { @node(start, :logic(connective, operands)) }
+fn Parser.joined(self, connective: Connective, take operands: List<Expression>) -> Expression {
+  if operands.size == 1 { return operands.remove(0) }
+  start = operands[0].span
+  @node(start, :logic(connective, operands))
 }
 
 fn Parser.negation(edit self) -> Expression {
