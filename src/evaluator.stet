@@ -18,7 +18,7 @@ pub data Ending { verdict: Verdict, span: Span }
 pub data Step { depth: Size, span: Span, event: Event }
 
 pub type Event =
-  | tested(holds: Bool, reasons: List<Reason>)
+  | tested(condition: Span, holds: Bool, reasons: List<Reason>)
   | changed(change: Size)  // This is a position in the journal.
   | called
   | decided(policy: Text, verdict: Verdict)
@@ -134,7 +134,7 @@ fn Frame.choose(self, branches: [Branch], history: Journal, edit trace: List<Ste
   for at, branch in branches {
     var reasons = List<Reason>()
     holds = @scope(history).test(branch.condition, edit reasons)
-    trace.push(@step(branch.span, :tested(holds, reasons)))
+    trace.push(@step(branch.span, :tested(branch.condition.span, holds, reasons)))
     if holds { return at }
   }
 

@@ -1,0 +1,78 @@
+import ./checker
+import ./route_file
+import ./source { File }
+
+fn story_of(text: Str) -> Text {
+  sources = Sources { files: [File { name: "p", text }] }
+  program = checker.compile(sources.files)
+  routes = route_file.parse(1, "r 10.0.0.0/8 preference 100 path 1 2")
+  main = program.policies.get("main") else panic("no main")
+  tell(sources, evaluator.evaluate(program, main, routes[0])).trim_end()
+}
+
+test "kept and discarded changes are told apart" {
+  text = `
+    policy main {
+      communities -= 1:1
+      call outer
+      call inner(5)
+      reject
+    }
+    policy outer {
+      call inner(50) {
+        on accept { prepend AS9 }
+      }
+      decline
+    }
+    policy inner(n: number) {
+      preference += n
+      accept
+    }
+    `
+  expect story_of(text) == `
+    arrives  preference 100, path [AS1, AS2], communities {}
+    p:2      [kept] communities -= 1:1: still {}
+    p:3      call outer
+    p:8        call inner(50)
+    p:14         [discarded] preference += n: 100 -> 150, undone by the decline at p:11
+    p:15         inner accepts
+    p:9        on accept
+    p:9        [discarded] prepend AS9: [AS1, AS2] -> [AS9, AS1, AS2], undone by the decline at p:11
+    p:11       outer declines
+    p:4      call inner(5)
+    p:14       [kept] preference += n: 100 -> 105
+    p:15       inner accepts
+    p:4      so main accepts
+    ends     preference 105, path [AS1, AS2], communities {}
+    `
+}
+
+test "a condition shows the tests that settled it, and the values that they saw" {
+  text = `
+    let limit: number = 2
+    policy main {
+      if path.length > limit { reject }
+      else if not path matches /AS1 .*/ { reject }
+      else if preference == 100  # the usual one
+        and 1:1 in communities { reject }
+      accept
+    }
+    `
+  expect story_of(text) == `
+    arrives  preference 100, path [AS1, AS2], communities {}
+    p:3      if path.length > limit: false (path.length is 2; limit is 2)
+    p:4      else if not path matches /AS1 .*/: false
+    p:4        because path matches /AS1 .*/ is true (path is [AS1, AS2])
+    p:5      else if preference == 100 and 1:1 in communities: false
+    p:6        because 1:1 in communities is false (communities is {})
+    p:7      main accepts
+    ends     preference 100, path [AS1, AS2], communities {}
+    `
+}
+
+test "a change isn't called kept if the evaluation failed" {
+  expect story_of(`policy main { preference = 0 preference -= 1 decline }`) == `
+    arrives  preference 100, path [AS1, AS2], communities {}
+    p:1      [unsettled] preference = 0: 100 -> 0
+    `
+}
