@@ -1,0 +1,104 @@
+// Explains the decision for one destination.
+import addr
+import ./decision { Candidate, Decision }
+import ./ranking { Choice, Criterion, Entry }
+import ./source { Sources }
+import ./story
+
+// With `is_brief`, each route gets one line and not its whole story.
+pub fn explain(
+  sources: Sources,
+  destination: addr.Net,
+  candidates: [Candidate],
+  is_brief: Bool,
+) -> Text {
+  outcome = decision.decide(candidates)
+  var text = "{destination}: {summary(sources, candidates, outcome)}"
+  for at, candidate in candidates {
+    if not is_brief { text.add("\n") }
+    text.add("  {candidate.route.name} ({sources.cite(candidate.route.span)}) ")
+    text.add("{standing(sources, candidates, at, outcome)}\n")
+    if is_brief { continue }
+    for line in story.tell(sources, candidate.evaluation).lines() { text.add("    {line}\n") }
+  }
+
+  text
+}
+
+fn summary(sources: Sources, candidates: [Candidate], outcome: Decision) -> Text {
+  match outcome {
+    :won(choice) =>
+      "{candidates[choice.winner].route.name} wins\n{why(sources, candidates, choice)}"
+    :none_accepted => "no route was accepted\n"
+    :unknown => "no winner can be named, because a route's evaluation failed\n"
+  }
+}
+
+fn why(sources: Sources, candidates: [Candidate], choice: Choice) -> Text {
+  margin = choice.margin else return "  It's the only route that was accepted.\n"
+  (winner, rival) = (candidates[choice.winner], candidates[margin.runner_up])
+  (best, second) = (winner.entry(), rival.entry())
+  tie = match margin.criterion {
+    :preference => ""
+    :path_length => " Both have preference {best.preference}."
+    :name => " Both have preference {best.preference} and path length {best.path_length}."
+  }
+
+  var text = "  Decided against the runner-up, {second.name}, by {comparison(best, second, margin.criterion)}.{tie}\n"
+  for each in [winner, rival] { text.add("    {preference_history(sources, each)}\n") }
+  if margin.criterion is not :preference {
+    for each in [winner, rival] { text.add("    {path_history(sources, each)}\n") }
+  }
+
+  text
+}
+
+fn comparison(winner: Entry, loser: Entry, criterion: Criterion) -> Text {
+  match criterion {
+    :preference => "preference: {winner.preference} is higher than {loser.preference}"
+    :path_length => "path length: {winner.path_length} is shorter than {loser.path_length}"
+    :name => "name: {winner.name} sorts before {loser.name}"
+  }
+}
+
+// These cite the route's own line, and each kept change. A discarded one had no part in the result.
+fn preference_history(sources: Sources, candidate: Candidate) -> Text {
+  journal = candidate.evaluation.journal
+  var text = "preference of {candidate.route.name}: {journal.original.preference} ({sources.cite(candidate.route.span)})"
+  for change in journal.changes {
+    if change.undone_by is none and change.after is :preference(preference) {
+      text.add(" -> {preference} ({sources.cite(change.span)})")
+    }
+  }
+
+  text
+}
+
+fn path_history(sources: Sources, candidate: Candidate) -> Text {
+  journal = candidate.evaluation.journal
+  var text = "path length of {candidate.route.name}: {journal.original.path.size} ({sources.cite(candidate.route.span)})"
+  for change in journal.changes {
+    if change.undone_by is none and change.after is :path(path) {
+      text.add(" -> {path.size} ({sources.cite(change.span)})")
+    }
+  }
+
+  text
+}
+
+// How a route's evaluation ended, and how it fared against the winner.
+fn standing(sources: Sources, candidates: [Candidate], at: Size, outcome: Decision) -> Text {
+  ending = match candidates[at].evaluation.outcome {
+    :ended(found) => found
+    :failed(problem) => return "failed at {sources.cite(problem.span)}: {problem.message}"
+  }
+
+  verdict = "was {ending.verdict.past} at {sources.cite(ending.span)}"
+  if ending.verdict is :decline { return "{verdict}, and so isn't accepted" }
+  :won(choice) = outcome else return verdict
+  if ending.verdict is :reject { return verdict }
+  if at == choice.winner { return "{verdict}, and wins" }
+
+  (winner, loser) = (candidates[choice.winner].entry(), candidates[at].entry())
+  "{verdict}, but loses by {comparison(winner, loser, ranking.separating(winner, loser))}"
+}

@@ -1,0 +1,80 @@
+import ./checker
+import ./evaluator
+import ./route_file
+import ./source { File }
+
+const policy_text = `
+  policy main {
+    if 0:1 in communities { reject }
+    if 0:2 in communities { decline }
+    call tempt
+    if 0:3 in communities { preference -= 100 }
+    if 0:4 in communities { prepend AS9, AS9 }
+    accept
+  }
+  policy tempt { preference = 999 path = [] decline }
+  `
+
+// Each line is a route's name and attributes.
+fn brief(lines: [Str]) -> Text {
+  text = lines.map(line => "{line[..1]} ::/0 preference{line[1..]}").join("\n")
+  sources = Sources { files: [File { name: "p", text: policy_text }, File { name: "r", text }] }
+  program = checker.compile(sources.files[..1])
+  main = program.policies.get("main") else panic("no main")
+  routes = route_file.parse(1, text)
+  candidates =
+    routes.map(route => Candidate { route, evaluation: evaluator.evaluate(program, main, route) })
+  explain(sources, routes[0].destination, candidates, is_brief: true).trim_end()
+}
+
+test "preference decides, as the policy left it" {
+  expect brief(["a 150 path 1 communities 0:3", "b 100 path 1 2"]) == `
+    ::/0: b wins
+      Decided against the runner-up, a, by preference: 100 is higher than 50.
+        preference of b: 100 (r:2)
+        preference of a: 150 (r:1) -> 50 (p:5)
+      a (r:1) was accepted at p:7, but loses by preference: 100 is higher than 50
+      b (r:2) was accepted at p:7, and wins
+    `
+}
+
+test "path length decides, though another route lost by preference" {
+  expect brief(["a 50", "b 100 path 1 communities 0:4", "c 100 path 1 2"]) == `
+    ::/0: c wins
+      Decided against the runner-up, b, by path length: 2 is shorter than 3. Both have preference 100.
+        preference of c: 100 (r:3)
+        preference of b: 100 (r:2)
+        path length of c: 2 (r:3)
+        path length of b: 1 (r:2) -> 3 (p:6)
+      a (r:1) was accepted at p:7, but loses by preference: 100 is higher than 50
+      b (r:2) was accepted at p:7, but loses by path length: 2 is shorter than 3
+      c (r:3) was accepted at p:7, and wins
+    `
+}
+
+test "the name decides a tie" {
+  expect brief(["b 1 path 1", "a 1 path 2"]).lines()[..2] == [
+    "::/0: a wins",
+    "  Decided against the runner-up, b, by name: a sorts before b. Both have preference 1 and path length 1.",
+  ]
+}
+
+test "no comparison is named when there was none" {
+  expect brief(["a 900 communities 0:1", "b 1", "c 900 communities 0:2"]) == `
+    ::/0: b wins
+      It's the only route that was accepted.
+      a (r:1) was rejected at p:2
+      b (r:2) was accepted at p:7, and wins
+      c (r:3) was declined at p:3, and so isn't accepted
+    `
+  expect brief(["a 1 communities 0:1"])
+    == "::/0: no route was accepted\n  a (r:1) was rejected at p:2"
+}
+
+test "no winner is named if a route failed" {
+  expect brief(["a 1", "b 99 communities 0:3"]) == `
+    ::/0: no winner can be named, because a route's evaluation failed
+      a (r:1) was accepted at p:7
+      b (r:2) failed at p:5: the preference would be -1, which isn't from 0 to 4294967295
+    `
+}
