@@ -10,9 +10,9 @@ pub fn explain(
   sources: Sources,
   destination: addr.Net,
   candidates: [Candidate],
+  outcome: Decision,
   is_brief: Bool,
 ) -> Text {
-  outcome = decision.decide(candidates)
   var text = "{destination}: {summary(sources, candidates, outcome)}"
   for at, candidate in candidates {
     if not is_brief { text.add("\n") }

@@ -24,7 +24,8 @@ fn brief(lines: [Str]) -> Text {
   routes = route_file.parse(1, text)
   candidates =
     routes.map(route => Candidate { route, evaluation: evaluator.evaluate(program, main, route) })
-  explain(sources, routes[0].destination, candidates, is_brief: true).trim_end()
+  explain(sources, routes[0].destination, candidates, decision.decide(candidates), is_brief: true)
+    .trim_end()
 }
 
 test "preference decides, as the policy left it" {
