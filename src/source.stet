@@ -17,26 +17,27 @@ pub data Sources { files: List<File> }
 
 // A set that's written in place can be thousands of lines long, so quotes are cut short.
 const max_quote_bytes = 100
+const word_ends = ascii_set(" \t\r\n#")
 
 pub fn Sources.cite(self, span: Span) -> Text {
   "{printf.replace_control_chars(@files[span.file].name)}:{span.line}"
 }
 
-// The span's text on one line, without its comments.
+// The span's text on one line, without its comments. This is called for every route, so it stops
+// reading once it has enough.
 pub fn Sources.quote(self, span: Span) -> Text {
-  var rest = @files[span.file].text[span.start..span.end], words = List<Str>(), size = 0
-  while size <= max_quote_bytes {
-    (line, later_lines) = rest.cut('\n')
-    for word in line.cut('#').0.words() {
-      if size > max_quote_bytes { return shown("{words.join(" ")} ...") }
-      words.push(word)
-      size += word.size + 1
-    }
-
-    rest = later_lines else return shown(words.join(" "))
+  var rest = @files[span.file].text[span.start..span.end], quoted = ""
+  while not rest.is_empty() {
+    if quoted.size > max_quote_bytes { return "{shown(quoted.first_bytes(max_quote_bytes))}..." }
+    if not quoted.is_empty() { quoted.add(" ") }
+    window = rest.first_bytes(max_quote_bytes + 1)
+    word = window[..window.find_in(word_ends) else window.size]
+    quoted.add(word)
+    rest = rest[word.size..].trim_start()
+    while rest.starts_with("#") { rest = rest[rest.find_or_end('\n')..].trim_start() }
   }
 
-  shown("{words.join(" ")} ...")
+  shown(quoted)
 }
 
 // Says where the problem is, and underlines it in its line.

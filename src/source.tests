@@ -6,8 +6,9 @@ fn quote_all(text: Str) -> Text {
 
 test "a quote is one short line without comments" {
   expect quote_all("a and  # why\r\n\t b") == "a and b"
-  expect quote_all("AS1, ".repeat(1000)) == "{"AS1, ".repeat(21)}..."
-  expect quote_all("AS1,\n".repeat(1000)) == "{"AS1, ".repeat(21)}..."
+  expect quote_all("AS1, ".repeat(1000)) == "{"AS1, ".repeat(20)}..."
+  expect quote_all("AS1,".repeat(1000)) == "{"AS1,".repeat(25)}..."
+  expect quote_all("AS1,\n".repeat(1000)) == "{"AS1, ".repeat(20)}..."
 }
 
 test "a problem is underlined in its line" {
