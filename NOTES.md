@@ -21,3 +21,21 @@
 5. If my policies have a type error or a circular call anywhere, even in a branch that never runs,
    I'm told before any route is evaluated.
 6. Every source line that's cited is the line that did it.
+
+## Other rules
+- A change counts as kept unless a decline undid it, even if a later change overwrites it or the route
+  is rejected. If the evaluation fails, such a change is shown as unsettled.
+- A discarded change names the first decline that undid it.
+- A subpolicy's arguments are worked out at the call, and don't follow later changes to the route.
+- Whether a policy can reach its end without a verdict goes by its shape: any condition may be true or
+  false, and any call may decline. Statements after a verdict are allowed, and are checked.
+- Only the first syntax error in each policy file is reported, and types are checked once there are
+  none. All the other mistakes in the policies are reported together, before the routes are read.
+- A parameter can't have a constant's name. Policies have names of their own.
+- Numbers have 64 bits. An overflow in a constant part of an expression is a mistake in the policy,
+  wherever it is. Any other fails just the route that reaches it.
+- Blocks and expressions nest up to 200 levels, where each term of a sum is a level. A route's
+  evaluation fails if its calls and blocks together go more than 1,000 deep. Both protect the stack.
+- Destinations are explained in the order that they first appear, and so are their routes.
+- Quoted source is cut off after about 100 bytes.
+- Files are UTF-8, and may have a byte-order mark or CR LF.
