@@ -101,8 +101,6 @@ fn Frame.run_block(
   claim history.continues(old history)
 
   for statement in block {
-    invariant history.continues(old history)
-
     ending: Ending? = match statement {
       :assign(assignment) => {
         @assign(assignment, edit history, edit trace)

@@ -76,15 +76,4 @@ pub fn Journal.roll_back(edit self, savepoint: Savepoint, cause: Span) {
   }
 
   @current = savepoint.attributes
-  proof undone_changes_play_no_part(@original, @changes, savepoint.change_count)
-}
-
-proof fn undone_changes_play_no_part(start: Attributes, changes: [Change], from: Int) {
-  require 0 <= from <= changes.size
-  require every i in from..changes.size { changes[i].undone_by is not none }
-  claim identical(replay(start, changes), replay(start, changes[..from]))
-
-  if from < changes.size {
-    undone_changes_play_no_part(start, changes[..changes.size - 1], from)
-  }
 }

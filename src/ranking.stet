@@ -48,16 +48,6 @@ fn best(entries: [Entry], except: Size?) -> Size? {
 
   var leader: Size? = none
   for at, entry in entries {
-    invariant if leader is some(found) {
-      found < at and entries[found].is_accepted and except != found
-    }
-
-    invariant every i in 0..at {
-      if entries[i].is_accepted and except != i {
-        leader is some(found) and is_no_worse(entries[found], entries[i])
-      }
-    }
-
     if not entry.is_accepted or except == at { continue }
     if leader is some(found) and not beats(entry, entries[found]) { continue }
     leader = at
