@@ -15,6 +15,9 @@ pub data Choice { winner: Size, margin: Margin? }
 
 // The first comparison in which two routes differ.
 pub fn separating(a: Entry, b: Entry) -> Criterion {
+  claim (result is :preference) == (a.preference != b.preference)
+  claim (result is :name) == (a.preference == b.preference and a.path_length == b.path_length)
+
   if a.preference != b.preference { return :preference }
   if a.path_length != b.path_length { return :path_length }
   :name
