@@ -9,10 +9,33 @@ pub data Candidate { route: Route, evaluation: Evaluation }
 // It's `unknown` if a route's evaluation failed, since that route might have been the best.
 pub type Decision = won(Choice) | none_accepted | unknown
 
+pub spec fn routes_to(destination: addr.Net, routes: [Route]) -> [Route] {
+  routes.filter(each => each.destination == destination)
+}
+
 // The destinations are in the order that they first appear, and so are the routes to each.
 pub fn by_destination(take routes: List<Route>) -> Map<addr.Net, List<Route>> {
+  // Every route's destination has a group, which is all of the routes to it and no others.
+  claim every each in old routes { result.has(each.destination) }
+  claim every destination, group in result {
+    not group.is_empty() and identical(group, routes_to(destination, old routes))
+  }
+
   var groups = Map<addr.Net, List<Route>>()
-  for each in take routes { groups.get_or_insert(each.destination, []).push(each) }
+  for at, each in take routes {
+    invariant every destination: addr.Net {
+      match groups.get(destination) {
+        some(group) =>
+          not group.is_empty() and identical(group, routes_to(destination, (old routes)[..at]))
+        none => routes_to(destination, (old routes)[..at]).is_empty()
+      }
+    }
+
+    invariant every done in (old routes)[..at] { groups.has(done.destination) }
+
+    groups.get_or_insert(each.destination, []).push(each)
+  }
+
   groups
 }
 

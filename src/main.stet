@@ -48,6 +48,11 @@ fn read(file: cli.File) -> File {
 }
 
 fn perform(command: Command, edit sources: Sources) {
+  // The routes that are explained are all those that were read.
+  claim before explain_all(routes: given) {
+    last route_file.parse returned parsed and identical(given, parsed)
+  }
+
   (:check(files) | :run(files, _)) = command
   sources.files = files.map(read)
   program = checker.compile(sources.files)
@@ -83,6 +88,21 @@ fn explain_all(
   take routes: List<Route>,
   is_brief: Bool,
 ) {
+  // What's explained for a destination is the decision among all of its routes and no others, each
+  // as the policy left it.
+  claim before report.explain(_, destination, candidates, outcome, _) {
+    identical(candidates.map(each => each.route), decision.routes_to(destination, old routes))
+      and outcome == decision.decide(candidates)
+      and every each in candidates {
+        identical(each.evaluation, evaluator.evaluate(program, policy, each.route))
+      }
+  }
+
+  // No destination is left out.
+  claim if succeeds {
+    every each in old routes { report.explain(destination: each.destination) called }
+  }
+
   groups = decision.by_destination(routes)
   var undecided = 0, separator = ""
   print(add => {

@@ -78,13 +78,28 @@ fn Line.read_route(edit self) -> Route {
   Route { name, destination, attributes: Attributes { preference, path, communities }, span }
 }
 
+spec fn are_told_apart(routes: [Route]) -> Bool {
+  every j in 0..routes.size {
+    every i in 0..j {
+      routes[i].destination != routes[j].destination or routes[i].name != routes[j].name
+    }
+  }
+}
+
 // Fails with a problem for each line that's wrong.
 pub fn parse(file: Size, text: Str) -> List<Route> {
+  // The last tie-breaker never ties.
+  claim if succeeds { are_told_apart(result) }
+
   var routes = List<Route>(), problems = List<Problem>()
   var first_lines = Map<(addr.Net, Text), Size>()
   content = text.trim_prefix("\u{feff}")
   var offset = text.size - content.size, number = 0
   for whole_line in content.split('\n') {
+    invariant every _, first in first_lines { first <= number }
+    invariant every each in routes { first_lines.has((each.destination, each.name)) }
+    invariant if problems.is_empty() { are_told_apart(routes) }
+
     number += 1
     var line = Line(whole_line.cut('#').0, Span { file, line: number, start: offset, end: offset })
     offset += whole_line.size + 1
