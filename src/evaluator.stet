@@ -1,8 +1,10 @@
 // Runs a policy on a route, and keeps a trace of what happened.
+part evaluator_spec
+
 import addr
 import ./checker { Program }
 import ./conditions { Reason, Scope }
-import ./journal { Journal, Rewrite }
+import ./journal { Change, Journal, Rewrite }
 import ./route { Preference, Route }
 import ./source { Problem, Span }
 import ./syntax { Assignment, Attribute, Branch, Call, Policy, Statement, Verdict }
@@ -41,6 +43,7 @@ pub fn evaluate(program: Program, policy: Policy, candidate: Route) -> Evaluatio
   require policy.parameters.is_empty()
 
   // The result is the route as it arrived, with just the kept changes made to it.
+  claim identical(result.journal.original, candidate.attributes)
   claim identical(
     result.journal.current,
     journal.replay(candidate.attributes, result.journal.changes),
@@ -50,6 +53,13 @@ pub fn evaluate(program: Program, policy: Policy, candidate: Route) -> Evaluatio
   claim if result.outcome is :ended(ending) and ending.verdict is :decline {
     identical(result.journal.current, candidate.attributes)
   }
+
+  // Only a decline discards a change, so an accept or a reject never does. The decline that a
+  // change names is the first by the policy that made it, or by one that called that policy.
+  claim accounts_for(result.trace, result.journal.changes)
+
+  // The verdict and the line that are given for the route are those of the last one that ran.
+  claim if result.outcome is :ended(ending) { last_decided(result.trace, ending) }
 
   var history = Journal(candidate.attributes), trace = List<Step>()
   frame = Frame { program, destination: candidate.destination, policy, arguments: [], depth: 0 }
@@ -71,6 +81,11 @@ fn too_deep(span: Span) -> Problem {
 
 // Every policy and subpolicy is run by this.
 fn Frame.run(self, edit history: Journal, edit trace: List<Step>) -> Ending {
+  proved require accounts_for(trace, history.changes)
+  proved require if trace.last() is some(call) { call.depth < @depth }
+  claim accounts_for(trace, history.changes) and goes_on(trace, old trace, @depth)
+  claim if succeeds { last_decided(trace, result) }
+
   // The changes from before the call are left as they were.
   claim history.continues(old history)
 
@@ -98,7 +113,10 @@ fn Frame.run_block(
   edit trace: List<Step>,
 ) -> Ending? {
   max_depth max_levels
-  claim history.continues(old history)
+  proved require accounts_for(trace, history.changes)
+  claim history.continues(old history) and goes_on(trace, old trace, @depth)
+  claim accounts_for_block(trace, history.changes, if succeeds { result } else { none }, @depth)
+  claim if succeeds and result is some(ending) { last_decided(trace, ending) }
 
   for statement in block {
     ending: Ending? = match statement {
@@ -129,6 +147,12 @@ fn Frame.run_block(
 
 // The first branch whose condition holds.
 fn Frame.choose(self, branches: [Branch], history: Journal, edit trace: List<Step>) -> Size? {
+  proved require accounts_for(trace, history.changes)
+  claim accounts_for(trace, history.changes) and goes_on(trace, old trace, @depth)
+
+  // A condition reads the route as it is now, and so after any rollback.
+  claim before Scope.test(scope, _, _) { identical(scope.attributes, history.current) }
+
   for at, branch in branches {
     var reasons = List<Reason>()
     holds = @scope(history).test(branch.condition, edit reasons)
@@ -140,7 +164,10 @@ fn Frame.choose(self, branches: [Branch], history: Journal, edit trace: List<Ste
 }
 
 fn Frame.run_call(self, call: Call, edit history: Journal, edit trace: List<Step>) -> Ending? {
-  claim history.continues(old history)
+  proved require accounts_for(trace, history.changes)
+  claim history.continues(old history) and goes_on(trace, old trace, @depth)
+  claim accounts_for_block(trace, history.changes, if succeeds { result } else { none }, @depth)
+  claim if succeeds and result is some(ending) { last_decided(trace, ending) }
 
   trace.push(@step(call.span, :called))
   policy = @program.policies.get(call.policy.text) else panic("the checker found the policy")
@@ -159,7 +186,9 @@ fn Frame.run_call(self, call: Call, edit history: Journal, edit trace: List<Step
 }
 
 fn Frame.assign(self, assignment: Assignment, edit history: Journal, edit trace: List<Step>) {
-  claim history.continues(old history)
+  proved require accounts_for(trace, history.changes)
+  claim history.continues(old history) and goes_on(trace, old trace, @depth)
+  claim accounts_for(trace, history.changes)
 
   rewrite =
     rewrite_of(assignment.span, assignment.target, @scope(history).evaluate(assignment.value))

@@ -33,6 +33,15 @@ pub spec fn rewritten(attributes: Attributes, rewrite: Rewrite) -> Attributes {
   }
 }
 
+// The value that a rewrite takes the place of.
+pub spec fn replaced(attributes: Attributes, rewrite: Rewrite) -> Rewrite {
+  match rewrite {
+    :preference(_) => :preference(attributes.preference)
+    :path(_) => :path(attributes.path)
+    :communities(_) => :communities(attributes.communities)
+  }
+}
+
 // Whether this journal is `earlier` with more changes after it, and none of the old ones touched.
 pub spec fn Journal.continues(self, earlier: Journal) -> Bool {
   identical(@original, earlier.original)
@@ -47,6 +56,13 @@ pub fn Journal.new(attributes: Attributes) -> Journal {
 pub fn Journal.record(edit self, span: Span, take after: Rewrite) {
   claim @continues(old self) and @changes.size == old @changes.size + 1
   claim identical(@current, rewritten(old @current, old after))
+
+  // The new change is kept, and shows what the attribute was before and after it.
+  claim @changes.last() is some(change)
+    and change.span == span
+    and change.undone_by is none
+    and identical(change.after, old after)
+    and identical(change.before, replaced(old @current, old after))
 
   before: Rewrite = match after {
     :preference(preference) => :preference(replace(edit @current.preference, preference))
@@ -69,7 +85,14 @@ pub fn Journal.roll_back(edit self, savepoint: Savepoint, cause: Span) {
   claim identical(@current, savepoint.attributes) and identical(@original, old @original)
   claim @changes.size == old @changes.size
   claim identical(@changes[..savepoint.change_count], (old @changes)[..savepoint.change_count])
-  claim every i in savepoint.change_count..@changes.size { @changes[i].undone_by is not none }
+
+  // A change that was already discarded still names the decline that did that.
+  claim every i in savepoint.change_count..@changes.size {
+    identical(@changes[i], Change {
+      ..(old @changes)[i],
+      undone_by: (old @changes)[i].undone_by else cause,
+    })
+  }
 
   for at in savepoint.change_count..@changes.size {
     if @changes[at].undone_by is none { @changes[at].undone_by = cause }
