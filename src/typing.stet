@@ -3,6 +3,7 @@
 import ./operator { Binary, Gather, Unary }
 import ./source { Problem, Span }
 import ./syntax { Connective, Expression, Form }
+import ./validity { Context, has_type }
 import ./value { Type, Value }
 
 // A parameter has no value yet, and nor does a constant that has a mistake in it.
@@ -12,7 +13,25 @@ pub data Typer {
   names: Map<Text, Binding> = Map(),
   has_route: Bool = false,
   problems: List<Problem> = [],
+  context: ProofOnly<Context> = proof_only(Context {}),  // where it is, for the claims
 }
+
+// Whether it lets an expression read only what's in scope.
+pub spec fn Typer.fits_context(self) -> Bool {
+  @has_route == (@context.policy is not none)
+    and every name, binding in @names { @context.declares(name, binding.holds) }
+}
+
+// Whether this is `earlier`, with at most some more problems.
+pub spec fn Typer.continues(self, earlier: Typer) -> Bool {
+  identical(@names, earlier.names)
+    and @has_route == earlier.has_route
+    and identical(@context, earlier.context)
+    and @problems.size >= earlier.problems.size
+}
+
+// Whether it has found nothing wrong so far, and can be believed.
+pub spec fn Typer.is_clean(self) -> Bool { @problems.is_empty() and @fits_context() }
 
 pub fn Typer.report(edit self, span: Span, message: Str) {
   @problems.push(Problem { span, message })
@@ -20,6 +39,9 @@ pub fn Typer.report(edit self, span: Span, message: Str) {
 
 // Reports a problem unless the expression has this type. `what` is the thing that needs it.
 pub fn Typer.demand(edit self, edit expression: Expression, wanted: Type, what: Str) {
+  claim @continues(old self)
+  claim if @is_clean() { has_type(@context, old expression, wanted) }
+
   found = @infer(edit expression, wanted) else return
   if found != wanted {
     @report(expression.span, "{what} has to be {wanted.noun}, but this is {found.noun}")
@@ -28,6 +50,11 @@ pub fn Typer.demand(edit self, edit expression: Expression, wanted: Type, what: 
 
 // Returns none after reporting a problem. `hint` only settles what type `{}` has.
 pub fn Typer.infer(edit self, edit expression: Expression, hint: Type? = none) -> Type? {
+  claim @continues(old self)
+  claim if @is_clean() {
+    result is some(found) and has_type(@context, old expression, found)
+  }
+
   span = expression.span
   found = try match edit expression.form {
     :literal(constant) => some(value.type_of(constant))
@@ -68,6 +95,13 @@ fn Typer.infer_name(edit self, span: Span, name: Str) -> Type? {
 }
 
 fn Typer.infer_unary(edit self, span: Span, operator: Unary, edit operand: Expression) -> Type? {
+  claim @continues(old self)
+  claim if @is_clean() {
+    result is not none and any found: Type {
+      has_type(@context, old operand, found) and operator.result_type(found) == result
+    }
+  }
+
   found = try @infer(edit operand, :asn_set)
   result_type = operator.result_type(found)
   if result_type is none {
@@ -84,6 +118,17 @@ fn Typer.infer_binary(
   edit left: Expression,
   edit right: Expression,
 ) -> Type? {
+  claim @continues(old self)
+  claim if @is_clean() {
+    result is not none and any a: Type {
+      any b: Type {
+        has_type(@context, old left, a)
+          and has_type(@context, old right, b)
+          and operator.result_type(a, b) == result
+      }
+    }
+  }
+
   left_type = @infer(edit left)
   right_type = @infer(edit right, if left_type == :path { :asn_set } else { left_type })
   (a, b) = (try left_type, try right_type)
@@ -96,8 +141,26 @@ fn Typer.infer_binary(
 }
 
 fn Typer.infer_gather(edit self, gather: Gather, edit parts: List<Expression>) -> Type? {
+  require not parts.is_empty()  // An empty set, path or pattern is a form of its own.
+  claim @continues(old self)
+  claim if @is_clean() {
+    result is not none and every part in old parts {
+      any found: Type {
+        has_type(@context, part, found) and gather.result_type(found) == result
+      }
+    }
+  }
+
   var whole: Type? = none, is_valid = true
-  for edit part in parts {
+  for at, edit part in parts {
+    invariant if @is_clean() {
+      is_valid and (at == 0) == (whole is none) and every done in (old parts)[..at] {
+        any found: Type {
+          has_type(@context, done, found) and gather.result_type(found) == whole
+        }
+      }
+    }
+
     found = @infer(edit part, if gather is :set { whole } else { :asn_set }) else {
       is_valid = false
       continue
