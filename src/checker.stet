@@ -2,8 +2,11 @@
 import ./cycles { Node }
 import ./parser
 import ./source { File, Problems }
-import ./syntax { Call, Constant, Expression, Name, Parameter, Policy, Statement }
+import ./syntax {
+  Branch, Call, Constant, Declarations, Expression, Handler, Name, Parameter, Policy, Statement,
+}
 import ./typing { Binding, Typer }
+import ./validity { Context, has_type, is_well_typed }
 import ./value
 
 // Only `compile` makes one, and the evaluator takes nothing else. Its constants have been replaced
@@ -17,9 +20,40 @@ type Checker {
   calls: List<Name> = [],
 }
 
+// Whether each signature is that of a declared policy.
+spec fn Checker.knows_signatures(self) -> Bool {
+  every name, parameters in @signatures {
+    any policy in @typer.context.declared.policies {
+      policy.name.text == name and policy.parameters == parameters
+    }
+  }
+}
+
+// Whether this is `earlier`, with at most some more problems and calls.
+spec fn Checker.continues(self, earlier: Checker) -> Bool {
+  @typer.continues(earlier.typer) and identical(@signatures, earlier.signatures)
+}
+
+// Whether it has found nothing wrong so far, and can be believed.
+spec fn Checker.is_clean(self) -> Bool { @typer.is_clean() and @knows_signatures() }
+
+// Whether the only names in scope are those of constants.
+spec fn Checker.knows_only_constants(self, except: [Text]) -> Bool {
+  every name, binding in @typer.names {
+    except.has(name) or Context { declared: @typer.context.declared }.declares(name, binding.holds)
+  }
+}
+
 // Fails with all the problems, in the order of the files.
-pub fn compile(files: [File]) -> Program {
-  var declarations = parser.parse(files), checker = Checker {}
+pub fn compile(files: [File]) -> Program { check(parser.parse(files)) }
+
+fn check(take declarations: Declarations) -> Program {
+  claim if succeeds { validity.are_policies_well_typed(old declarations) }
+  claim if succeeds {
+    validity.are_policy_names_distinct((old declarations).policies)
+  }
+
+  var checker = Checker { typer: Typer { context: proof_only(Context { declared: declarations }) } }
   checker.check_constants(edit declarations.constants)
   checker.check_policies(edit declarations.policies)
 
@@ -43,6 +77,10 @@ fn Checker.declare(edit self, name: Name, binding: Binding) -> Bool {
 }
 
 fn Checker.check_constants(edit self, edit constants: List<Constant>) {
+  proved require @typer.names.is_empty() and identical(constants, @typer.context.declared.constants)
+  claim identical(@typer.context, old @typer.context) and identical(@signatures, old @signatures)
+  claim @knows_only_constants(except: [])
+
   is_first = constants.map(constant => @declare(constant.name, Binding { holds: constant.holds }))
   nodes =
     constants.map(constant => Node { name: constant.name.text, uses: names_in(constant.value) })
@@ -70,7 +108,19 @@ fn names_in(expression: Expression) -> List<Name> {
 }
 
 fn Checker.check_policies(edit self, edit policies: List<Policy>) {
-  for policy in policies {
+  proved require @knows_only_constants(except: []) and @signatures.is_empty()
+  proved require identical(policies, @typer.context.declared.policies)
+  claim @typer.problems.size >= old @typer.problems.size
+  claim if @typer.problems.is_empty() {
+    validity.are_policies_well_typed(old @typer.context.declared)
+      and validity.are_policy_names_distinct(old policies)
+  }
+
+  for at, policy in policies {
+    invariant @knows_signatures()
+    invariant every earlier in policies[..at] { @signatures.has(earlier.name.text) }
+    invariant if @typer.problems.is_empty() { validity.are_policy_names_distinct(policies[..at]) }
+
     if @signatures.has(policy.name.text) {
       @typer.report(policy.name.span, "there's already a policy named `{policy.name.text}`")
     } else {
@@ -80,7 +130,16 @@ fn Checker.check_policies(edit self, edit policies: List<Policy>) {
 
   @typer.has_route = true
   var nodes = List<Node>()
-  for edit policy in policies {
+  spec declared = @typer.context.declared
+  for at, edit policy in policies {
+    invariant @knows_only_constants(except: []) and @knows_signatures() and @typer.has_route
+    invariant identical(@typer.context.declared, declared)
+    invariant if @typer.problems.is_empty() {
+      validity.are_policy_names_distinct(old policies) and every done in (old policies)[..at] {
+        is_well_typed(Context { declared, policy: done }, done.body)
+      }
+    }
+
     @check_policy(edit policy)
     nodes.push(Node { name: policy.name.text, uses: replace(edit @calls, []) })
   }
@@ -89,9 +148,33 @@ fn Checker.check_policies(edit self, edit policies: List<Policy>) {
 }
 
 fn Checker.check_policy(edit self, edit policy: Policy) {
-  declared = policy.parameters.filter(each => @declare(each.name, Binding { holds: each.holds }))
+  proved require @knows_only_constants(except: []) and @knows_signatures() and @typer.has_route
+  claim @knows_only_constants(except: []) and @knows_signatures() and @typer.has_route
+  claim identical(@typer.context.declared, old @typer.context.declared)
+  claim @typer.problems.size >= old @typer.problems.size
+  claim if @typer.problems.is_empty() {
+    is_well_typed(
+      Context { declared: @typer.context.declared, policy: old policy },
+      (old policy).body,
+    )
+  }
+
+  @typer.context = proof_only(Context { ..@typer.context, policy })
+  var declared = List<Text>()
+  for parameter in policy.parameters {
+    invariant @typer.fits_context() and @knows_only_constants(except: declared)
+
+    if @declare(parameter.name, Binding { holds: parameter.holds }) {
+      declared.push(parameter.name.text)
+    }
+  }
+
   @check_block(edit policy.body)
-  for parameter in declared { _ = @typer.names.swap_remove(parameter.name.text) }
+  for at, name in declared {
+    invariant @knows_only_constants(except: declared[at..])
+
+    _ = @typer.names.swap_remove(name)
+  }
 
   // Declining by default would quietly throw a policy's changes away.
   if not always_decides(policy.body) {
@@ -101,30 +184,83 @@ fn Checker.check_policy(edit self, edit policy: Policy) {
 }
 
 fn Checker.check_block(edit self, edit block: List<Statement>) {
-  for edit statement in block {
-    match edit statement {
-      :assign(assignment) =>
-        @typer.demand(edit assignment.value, assignment.target.holds, "`{assignment.target.name}`")
-      :branch(branches, otherwise) => {
-        for edit branch in branches {
-          @typer.demand(edit branch.condition, :bool, "a condition")
-          @check_block(edit branch.body)
-        }
+  claim @continues(old self)
+  claim if @is_clean() { is_well_typed(@typer.context, old block) }
 
-        @check_block(edit otherwise)
-      }
-      :call(call) => @check_call(edit call)
-      :decide(_, _) => {}
-    }
+  for at, edit statement in block {
+    invariant if @is_clean() { is_well_typed(@typer.context, (old block)[..at]) }
+
+    @check_statement(edit statement)
   }
 }
 
-fn Checker.check_call(edit self, edit call: Call) {
+fn Checker.check_statement(edit self, edit statement: Statement) {
+  claim @continues(old self)
+  claim if @is_clean() {
+    validity.is_statement_well_typed(@typer.context, old statement)
+  }
+
+  match edit statement {
+    :assign(assignment) =>
+      @typer.demand(edit assignment.value, assignment.target.holds, "`{assignment.target.name}`")
+    :branch(branches, otherwise) => {
+      @check_branches(edit branches)
+      @check_block(edit otherwise)
+    }
+    :call(call) => {
+      @calls.push(call.policy)
+      @check_arguments(edit call)
+      @check_handlers(edit call.handlers)
+    }
+    :decide(_, _) => {}
+  }
+}
+
+fn Checker.check_branches(edit self, edit branches: List<Branch>) {
+  claim @continues(old self)
+  claim if @is_clean() {
+    validity.are_branches_well_typed(@typer.context, old branches)
+  }
+
+  for at, edit branch in branches {
+    invariant if @is_clean() {
+      validity.are_branches_well_typed(@typer.context, (old branches)[..at])
+    }
+
+    @typer.demand(edit branch.condition, :bool, "a condition")
+    @check_block(edit branch.body)
+  }
+}
+
+fn Checker.check_handlers(edit self, edit handlers: List<Handler>) {
+  claim @continues(old self)
+  claim if @is_clean() {
+    validity.are_handlers_well_typed(@typer.context, old handlers)
+  }
+
+  for at, edit handler in handlers {
+    invariant if @is_clean() {
+      validity.are_handlers_well_typed(@typer.context, (old handlers)[..at])
+    }
+
+    @check_block(edit handler.body)
+  }
+}
+
+fn Checker.check_arguments(edit self, edit call: Call) {
+  claim @continues(old self)
+  claim if @is_clean() { validity.fits_a_policy(@typer.context, old call) }
+
   name = call.policy.text
-  @calls.push(call.policy)
   signature = copy @signatures.get(name)
   if signature is some(parameters) and parameters.size == call.arguments.size {
     for at, parameter in parameters {
+      invariant if @is_clean() {
+        every i in 0..at {
+          has_type(@typer.context, (old call).arguments[i], parameters[i].holds)
+        }
+      }
+
       @typer.demand(edit call.arguments[at], parameter.holds, "`{parameter.name.text}` of `{name}`")
     }
   } else {
@@ -139,8 +275,6 @@ fn Checker.check_call(edit self, edit call: Call) {
 
     for edit argument in call.arguments { _ = @typer.infer(edit argument) }
   }
-
-  for edit handler in call.handlers { @check_block(edit handler.body) }
 }
 
 // This goes by the block's shape alone: any condition may be true or false, and any call may end in

@@ -1,6 +1,6 @@
 // What it means for policies to be free of mistakes. The checker is proved against these
 // definitions, which are never built.
-import ./syntax { Declarations, Expression, Policy }
+import ./syntax { Branch, Call, Declarations, Expression, Handler, Policy, Statement }
 import ./value { Type }
 
 // Where an expression is: inside one of the policies, or else in a constant's value.
@@ -36,5 +36,51 @@ pub spec fn has_type(context: Context, expression: Expression, wanted: Type) -> 
     }
     :logic(_, operands) => wanted == :bool
       and every operand in operands { has_type(context, operand, :bool) }
+  }
+}
+
+// Whether there's such a policy, with a parameter of the right type for each argument.
+pub spec fn fits_a_policy(context: Context, call: Call) -> Bool {
+  any callee in context.declared.policies {
+    callee.name.text == call.policy.text
+      and callee.parameters.size == call.arguments.size
+      and every at, argument in call.arguments {
+        has_type(context, argument, callee.parameters[at].holds)
+      }
+  }
+}
+
+// No condition's value plays a part, so this covers the statements that never run.
+pub spec fn is_well_typed(context: Context, block: [Statement]) -> Bool {
+  every statement in block { is_statement_well_typed(context, statement) }
+}
+
+pub spec fn is_statement_well_typed(context: Context, statement: Statement) -> Bool {
+  match statement {
+    :assign(assignment) => has_type(context, assignment.value, assignment.target.holds)
+    :branch(branches, otherwise) =>
+      are_branches_well_typed(context, branches) and is_well_typed(context, otherwise)
+    :call(call) => fits_a_policy(context, call) and are_handlers_well_typed(context, call.handlers)
+    :decide(_, _) => true
+  }
+}
+
+pub spec fn are_branches_well_typed(context: Context, branches: [Branch]) -> Bool {
+  every branch in branches {
+    has_type(context, branch.condition, :bool) and is_well_typed(context, branch.body)
+  }
+}
+
+pub spec fn are_handlers_well_typed(context: Context, handlers: [Handler]) -> Bool {
+  every handler in handlers { is_well_typed(context, handler.body) }
+}
+
+pub spec fn are_policies_well_typed(declared: Declarations) -> Bool {
+  every policy in declared.policies { is_well_typed(Context { declared, policy }, policy.body) }
+}
+
+pub spec fn are_policy_names_distinct(policies: [Policy]) -> Bool {
+  every j in 0..policies.size {
+    every i in 0..j { policies[i].name.text != policies[j].name.text }
   }
 }
