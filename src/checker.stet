@@ -6,7 +6,7 @@ import ./syntax {
   Branch, Call, Constant, Declarations, Expression, Handler, Name, Parameter, Policy, Statement,
 }
 import ./typing { Binding, Typer }
-import ./validity { Context, has_type, is_well_typed }
+import ./validity { Context, has_call, has_type, is_well_typed }
 import ./value
 
 // Only `compile` makes one, and the evaluator takes nothing else. Its constants have been replaced
@@ -31,7 +31,23 @@ spec fn Checker.knows_signatures(self) -> Bool {
 
 // Whether this is `earlier`, with at most some more problems and calls.
 spec fn Checker.continues(self, earlier: Checker) -> Bool {
-  @typer.continues(earlier.typer) and identical(@signatures, earlier.signatures)
+  @typer.continues(earlier.typer)
+    and identical(@signatures, earlier.signatures)
+    and every call in earlier.calls { @has_noted(call.text) }
+}
+
+spec fn Checker.has_noted(self, callee: Text) -> Bool { @calls.any(call => call.text == callee) }
+
+spec fn Checker.has_noted_calls(self, block: [Statement]) -> Bool {
+  every callee: Text {
+    if has_call(block, callee) { @has_noted(callee) }
+  }
+}
+
+spec fn is_node_of(node: Node, policy: Policy) -> Bool {
+  node.name == policy.name.text and every callee: Text {
+    if has_call(policy.body, callee) { node.uses.any(used => used.text == callee) }
+  }
 }
 
 // Whether it has found nothing wrong so far, and can be believed.
@@ -52,6 +68,8 @@ fn check(take declarations: Declarations) -> Program {
   claim if succeeds {
     validity.are_policy_names_distinct((old declarations).policies)
   }
+
+  claim if succeeds { validity.has_no_circular_call((old declarations).policies) }
 
   var checker = Checker { typer: Typer { context: proof_only(Context { declared: declarations }) } }
   checker.check_constants(edit declarations.constants)
@@ -114,6 +132,7 @@ fn Checker.check_policies(edit self, edit policies: List<Policy>) {
   claim if @typer.problems.is_empty() {
     validity.are_policies_well_typed(old @typer.context.declared)
       and validity.are_policy_names_distinct(old policies)
+      and validity.has_no_circular_call(old policies)
   }
 
   for at, policy in policies {
@@ -134,6 +153,7 @@ fn Checker.check_policies(edit self, edit policies: List<Policy>) {
   for at, edit policy in policies {
     invariant @knows_only_constants(except: []) and @knows_signatures() and @typer.has_route
     invariant identical(@typer.context.declared, declared)
+    invariant nodes.size == at and every i in 0..at { is_node_of(nodes[i], (old policies)[i]) }
     invariant if @typer.problems.is_empty() {
       validity.are_policy_names_distinct(old policies) and every done in (old policies)[..at] {
         is_well_typed(Context { declared, policy: done }, done.body)
@@ -144,6 +164,11 @@ fn Checker.check_policies(edit self, edit policies: List<Policy>) {
     nodes.push(Node { name: policy.name.text, uses: replace(edit @calls, []) })
   }
 
+  prove every chain: List<Size> {
+    if validity.is_circular(old policies, chain) { cycles.is_circle(nodes, chain) }
+  }
+
+  prove if @typer.problems.is_empty() { cycles.are_distinct(nodes) }
   @typer.problems.extend(cycles.sort(nodes, "circular call").circles)
 }
 
@@ -152,6 +177,7 @@ fn Checker.check_policy(edit self, edit policy: Policy) {
   claim @knows_only_constants(except: []) and @knows_signatures() and @typer.has_route
   claim identical(@typer.context.declared, old @typer.context.declared)
   claim @typer.problems.size >= old @typer.problems.size
+  claim @has_noted_calls((old policy).body) and policy.name == (old policy).name
   claim if @typer.problems.is_empty() {
     is_well_typed(
       Context { declared: @typer.context.declared, policy: old policy },
@@ -186,9 +212,11 @@ fn Checker.check_policy(edit self, edit policy: Policy) {
 fn Checker.check_block(edit self, edit block: List<Statement>) {
   claim @continues(old self)
   claim if @is_clean() { is_well_typed(@typer.context, old block) }
+  claim @has_noted_calls(old block)
 
   for at, edit statement in block {
     invariant if @is_clean() { is_well_typed(@typer.context, (old block)[..at]) }
+    invariant @has_noted_calls((old block)[..at])
 
     @check_statement(edit statement)
   }
@@ -198,6 +226,10 @@ fn Checker.check_statement(edit self, edit statement: Statement) {
   claim @continues(old self)
   claim if @is_clean() {
     validity.is_statement_well_typed(@typer.context, old statement)
+  }
+
+  claim every callee: Text {
+    if validity.statement_has_call(old statement, callee) { @has_noted(callee) }
   }
 
   match edit statement {
@@ -222,10 +254,14 @@ fn Checker.check_branches(edit self, edit branches: List<Branch>) {
     validity.are_branches_well_typed(@typer.context, old branches)
   }
 
+  claim every branch in old branches { @has_noted_calls(branch.body) }
+
   for at, edit branch in branches {
     invariant if @is_clean() {
       validity.are_branches_well_typed(@typer.context, (old branches)[..at])
     }
+
+    invariant every done in (old branches)[..at] { @has_noted_calls(done.body) }
 
     @typer.demand(edit branch.condition, :bool, "a condition")
     @check_block(edit branch.body)
@@ -238,10 +274,14 @@ fn Checker.check_handlers(edit self, edit handlers: List<Handler>) {
     validity.are_handlers_well_typed(@typer.context, old handlers)
   }
 
+  claim every handler in old handlers { @has_noted_calls(handler.body) }
+
   for at, edit handler in handlers {
     invariant if @is_clean() {
       validity.are_handlers_well_typed(@typer.context, (old handlers)[..at])
     }
+
+    invariant every done in (old handlers)[..at] { @has_noted_calls(done.body) }
 
     @check_block(edit handler.body)
   }

@@ -84,3 +84,32 @@ pub spec fn are_policy_names_distinct(policies: [Policy]) -> Bool {
     every i in 0..j { policies[i].name.text != policies[j].name.text }
   }
 }
+
+// Whether there's a call of this name anywhere in the block, whether or not it can run.
+pub spec fn has_call(block: [Statement], name: Text) -> Bool {
+  any statement in block { statement_has_call(statement, name) }
+}
+
+pub spec fn statement_has_call(statement: Statement, name: Text) -> Bool {
+  match statement {
+    :assign(_) | :decide(_, _) => false
+    :branch(branches, otherwise) => has_call(otherwise, name)
+      or any branch in branches { has_call(branch.body, name) }
+    :call(call) => call.policy.text == name
+      or any handler in call.handlers { has_call(handler.body, name) }
+  }
+}
+
+// Whether these are the positions of policies that each call the next, and the last is the first.
+pub spec fn is_circular(policies: [Policy], chain: [Size]) -> Bool {
+  chain.size >= 2
+    and chain[0] == chain[chain.size - 1]
+    and chain.all(at => at < policies.size)
+    and every i in 1..chain.size {
+      has_call(policies[chain[i - 1]].body, policies[chain[i]].name.text)
+    }
+}
+
+pub spec fn has_no_circular_call(policies: [Policy]) -> Bool {
+  every chain: List<Size> { not is_circular(policies, chain) }
+}
