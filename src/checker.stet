@@ -1,4 +1,6 @@
 // Checks every declaration and every branch of the policy files, whether or not it can ever run.
+part checker_spec
+
 import ./cycles { Node }
 import ./parser
 import ./source { File, Problems }
@@ -20,56 +22,18 @@ type Checker {
   calls: List<Name> = [],
 }
 
-// Whether each signature is that of a declared policy.
-spec fn Checker.knows_signatures(self) -> Bool {
-  every name, parameters in @signatures {
-    any policy in @typer.context.declared.policies {
-      policy.name.text == name and policy.parameters == parameters
-    }
-  }
-}
-
-// Whether this is `earlier`, with at most some more problems and calls.
-spec fn Checker.continues(self, earlier: Checker) -> Bool {
-  @typer.continues(earlier.typer)
-    and identical(@signatures, earlier.signatures)
-    and every call in earlier.calls { @has_noted(call.text) }
-}
-
-spec fn Checker.has_noted(self, callee: Text) -> Bool { @calls.any(call => call.text == callee) }
-
-spec fn Checker.has_noted_calls(self, block: [Statement]) -> Bool {
-  every callee: Text {
-    if has_call(block, callee) { @has_noted(callee) }
-  }
-}
-
-spec fn is_node_of(node: Node, policy: Policy) -> Bool {
-  node.name == policy.name.text and every callee: Text {
-    if has_call(policy.body, callee) { node.uses.any(used => used.text == callee) }
-  }
-}
-
-// Whether it has found nothing wrong so far, and can be believed.
-spec fn Checker.is_clean(self) -> Bool { @typer.is_clean() and @knows_signatures() }
-
-// Whether the only names in scope are those of constants.
-spec fn Checker.knows_only_constants(self, except: [Text]) -> Bool {
-  every name, binding in @typer.names {
-    except.has(name) or Context { declared: @typer.context.declared }.declares(name, binding.holds)
-  }
-}
-
 // Fails with all the problems, in the order of the files.
-pub fn compile(files: [File]) -> Program { check(parser.parse(files)) }
+pub fn compile(files: [File]) -> Program {
+  // Policies that pass have no type error and no circular call, even where it could never run.
+  claim if succeeds {
+    parser.parse(files) returns declared and validity.is_valid(declared)
+  }
+
+  check(parser.parse(files))
+}
 
 fn check(take declarations: Declarations) -> Program {
-  claim if succeeds { validity.are_policies_well_typed(old declarations) }
-  claim if succeeds {
-    validity.are_policy_names_distinct((old declarations).policies)
-  }
-
-  claim if succeeds { validity.has_no_circular_call((old declarations).policies) }
+  claim if succeeds { validity.is_valid(old declarations) }
 
   var checker = Checker { typer: Typer { context: proof_only(Context { declared: declarations }) } }
   checker.check_constants(edit declarations.constants)
@@ -95,9 +59,11 @@ fn Checker.declare(edit self, name: Name, binding: Binding) -> Bool {
 }
 
 fn Checker.check_constants(edit self, edit constants: List<Constant>) {
-  proved require @typer.names.is_empty() and identical(constants, @typer.context.declared.constants)
+  proved require @typer.names.is_empty() and not @typer.has_route and @typer.context.policy is none
+  proved require identical(constants, @typer.context.declared.constants)
   claim identical(@typer.context, old @typer.context) and identical(@signatures, old @signatures)
   claim @knows_only_constants(except: [])
+  claim if @typer.problems.is_empty() { validity.are_constants_well_typed(@typer.context.declared) }
 
   is_first = constants.map(constant => @declare(constant.name, Binding { holds: constant.holds }))
   nodes =
@@ -105,13 +71,43 @@ fn Checker.check_constants(edit self, edit constants: List<Constant>) {
   sorted = cycles.sort(nodes, "circular definition")
   @typer.problems.extend(sorted.circles)
 
-  for at in sorted.order {
-    edit constant = constants[at]
-    @typer.demand(edit constant.value, constant.holds, "`{constant.name.text}`")
-    known = typing.literal(constant.value) else continue
-    if is_first[at] and value.type_of(known) == constant.holds {
-      @typer.names[constant.name.text] = Binding { holds: constant.holds, value: known }
+  for done, at in sorted.order {
+    invariant @typer.fits_context() and identical(@typer.context, old @typer.context)
+    invariant constants.size == old constants.size
+    invariant every i, written in old constants {
+      constants[i].name == written.name and constants[i].holds == written.holds
     }
+
+    // Checking a constant works it out, so only those that are waiting are as they were written.
+    invariant if @typer.problems.is_empty() {
+      sorted.circles.is_empty() and every i, written in old constants {
+        if sorted.order[..done].has(i) {
+          has_type(@typer.context, written.value, written.holds)
+        } else {
+          identical(constants[i], written)
+        }
+      }
+    }
+
+    @check_constant(edit constants[at], is_first[at])
+  }
+}
+
+// If it's the first with its name, later uses of that name get its value.
+fn Checker.check_constant(edit self, edit constant: Constant, is_first: Bool) {
+  proved require @typer.fits_context()
+    and @typer.context.declares(constant.name.text, constant.holds)
+  claim @typer.fits_context() and @typer.problems.size >= old @typer.problems.size
+  claim if @typer.problems.is_empty() {
+    has_type(@typer.context, (old constant).value, constant.holds)
+  }
+
+  claim identical(@typer.context, old @typer.context)
+
+  @typer.demand(edit constant.value, constant.holds, "`{constant.name.text}`")
+  known = typing.literal(constant.value) else return
+  if is_first and value.type_of(known) == constant.holds {
+    @typer.names[constant.name.text] = Binding { holds: constant.holds, value: known }
   }
 }
 

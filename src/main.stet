@@ -48,6 +48,9 @@ fn read(file: cli.File) -> File {
 }
 
 fn perform(command: Command, edit sources: Sources) {
+  // No route is evaluated unless the policies have passed the checker.
+  claim before evaluator.evaluate(_, _, _) { checker.compile returned _ }
+
   // The routes that are explained are all those that were read.
   claim before explain_all(routes: given) {
     last route_file.parse returned parsed and identical(given, parsed)

@@ -75,6 +75,12 @@ pub spec fn are_handlers_well_typed(context: Context, handlers: [Handler]) -> Bo
   every handler in handlers { is_well_typed(context, handler.body) }
 }
 
+pub spec fn are_constants_well_typed(declared: Declarations) -> Bool {
+  every constant in declared.constants {
+    has_type(Context { declared }, constant.value, constant.holds)
+  }
+}
+
 pub spec fn are_policies_well_typed(declared: Declarations) -> Bool {
   every policy in declared.policies { is_well_typed(Context { declared, policy }, policy.body) }
 }
@@ -112,4 +118,11 @@ pub spec fn is_circular(policies: [Policy], chain: [Size]) -> Bool {
 
 pub spec fn has_no_circular_call(policies: [Policy]) -> Bool {
   every chain: List<Size> { not is_circular(policies, chain) }
+}
+
+pub spec fn is_valid(declared: Declarations) -> Bool {
+  are_constants_well_typed(declared)
+    and are_policies_well_typed(declared)
+    and are_policy_names_distinct(declared.policies)
+    and has_no_circular_call(declared.policies)
 }
