@@ -1,4 +1,7 @@
+import random
 import ./checker
+import ./model_values
+import ./random_terms { Author, Datum }
 import ./source { File }
 
 // The condition's answer for a route with preference 100 and the path AS1 AS2, and the reasons.
@@ -40,4 +43,58 @@ test "the reasons are just the tests that settled the answer" {
 test "an overflow fails, unless it's never reached" {
   expect tested("preference + 9223372036854775807 > 0") fails Problem { .. }
   expect tested("limit > 0 or preference + 9223372036854775807 > 0") == "true: limit > 0"
+}
+
+// Returns the comparison that it tried, with its answer.
+fn compare_with_model(seed: u64) -> Text {
+  var author = Author { rng: random.new(seed) }
+  author.constants()
+  author.write("policy p \{ if")
+  author.names.append(random_terms.attributes)
+  condition = author.term(:bool, 3)
+  author.write("\{} accept }")
+
+  program = checker.compile([File { name: "", text: author.text }])
+  policy = program.policies.get("p") else panic("it's declared")
+  :branch([branch], _) = policy.body[0] else panic("it begins with an if")
+
+  (at, preference, tag) = (author.rng.below(4), author.rng.below(3), author.rng.below(3))
+  path = List.filled_by(author.rng.below(4), _ => author.rng.below(3))
+  holds = model_values.truth(model_values.value(condition, Map.of_pairs([
+    ("destination", Datum.items([at])),
+    ("preference", Datum.number(preference)),
+    ("path", Datum.items(path)),
+    ("communities", Datum.items([tag])),
+  ])))
+
+  destination = route.parse_prefix(random_terms.prefixes[at]) else panic("it's a prefix")
+  attributes = Attributes {
+    preference: u32(preference),
+    path: path.map(asn => u32(asn)),
+    communities: Set.of([route.Community { high: 1, low: u16(tag) }]),
+  }
+
+  scope = Scope { destination, attributes, parameters: [], arguments: [] }
+  var reasons = List<Reason>()
+  expect scope.test(branch.condition, edit reasons) == holds
+  expect truth(scope.evaluate(branch.condition)) == holds
+  if condition.form is :binary(operator, left, _) {
+    "{left.kind.name} {operator}: {holds}"
+  } else {
+    "other"
+  }
+}
+
+test "a random condition has the model's answer" (seed: u64) { _ = compare_with_model(seed) }
+
+test "so do fixed ones, among which each comparison is both true and false" {
+  set_time_limit(120s)
+  tried = Set.of(List.filled_by(3000, seed => compare_with_model(u64(seed))))
+  for (kind, operators, _) in random_terms.comparisons {
+    for operator in operators.words() {
+      for holds in [true, false] {
+        expect tried.has("{kind.name} {operator.replace("_", " ")}: {holds}")
+      }
+    }
+  }
 }
