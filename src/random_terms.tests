@@ -194,7 +194,7 @@ fn Author.binary(edit self, left: Kind, operators: Str, right: Kind, depth: Int)
 }
 
 fn Author.set(edit self, member: Kind, whole: Kind, depth: Int) -> Form {
-  kinds = List.filled_by(1 + @rng.below(2), _ => if @rng.below(2) == 0 { member } else { whole })
+  kinds = List.filled_by(@rng.below(3), _ => if @rng.below(2) == 0 { member } else { whole })
   @gather("\{", kinds, "}", depth)
 }
 

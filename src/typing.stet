@@ -69,7 +69,7 @@ pub fn Typer.infer(edit self, edit expression: Expression, hint: Type? = none) -
     :name(name) => @infer_name(span, name)
     :unary(operator, operand) => @infer_unary(span, operator, edit operand)
     :binary(operator, left, right) => @infer_binary(span, operator, edit left, edit right)
-    :gather(gather, parts) => @infer_gather(gather, edit parts)
+    :gather(gather, parts) => @infer_gather(gather, edit parts, hint)
     :logic(connective, operands) => {
       for edit operand in operands {
         @demand(edit operand, :bool, "each side of `{connective.word}`")
@@ -140,7 +140,12 @@ fn Typer.infer_binary(
   result_type
 }
 
-fn Typer.infer_gather(edit self, gather: Gather, edit parts: List<Expression>) -> Type? {
+fn Typer.infer_gather(
+  edit self,
+  gather: Gather,
+  edit parts: List<Expression>,
+  hint: Type?,
+) -> Type? {
   require not parts.is_empty()  // An empty set, path or pattern is a form of its own.
   claim @continues(old self)
   claim if @is_clean() {
@@ -161,7 +166,7 @@ fn Typer.infer_gather(edit self, gather: Gather, edit parts: List<Expression>) -
       }
     }
 
-    found = @infer(edit part, if gather is :set { whole } else { :asn_set }) else {
+    found = @infer(edit part, if gather is :set { whole else hint } else { :asn_set }) else {
       is_valid = false
       continue
     }

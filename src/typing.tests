@@ -35,6 +35,11 @@ test "an empty set takes the type that its place needs" {
   expect typed(`[AS1] matches /!{}/`) == "true"
 }
 
+test "so does one that's the first member of another set" {
+  expect typed(each(`AS1 in {{}, AS1}`, `::/0 in {{{}}, ::/0}`, `[AS1] matches /{{}, AS1}/`))
+    == "true"
+}
+
 test "each mistake is reported once, even where it would never be evaluated" {
   expect typed("false and peer == 1") == "`==` can't be used on an asn and a number"
   expect typed("true or 1") == "each side of `or` has to be a bool, but this is a number"
