@@ -1,7 +1,7 @@
 import random
 import ./checker
 import ./model_values
-import ./random_terms { Author, Datum }
+import ./random_terms { Author }
 import ./source { File }
 
 // The condition's answer for a route with preference 100 and the path AS1 AS2, and the reasons.
@@ -60,12 +60,8 @@ fn compare_with_model(seed: u64) -> Text {
 
   (at, preference, tag) = (author.rng.below(4), author.rng.below(3), author.rng.below(3))
   path = List.filled_by(author.rng.below(4), _ => author.rng.below(3))
-  holds = model_values.truth(model_values.value(condition, Map.of_pairs([
-    ("destination", Datum.items([at])),
-    ("preference", Datum.number(preference)),
-    ("path", Datum.items(path)),
-    ("communities", Datum.items([tag])),
-  ])))
+  variables = model_values.route(at, preference, path, [tag])
+  holds = model_values.truth(model_values.value(condition, variables))
 
   destination = route.parse_prefix(random_terms.prefixes[at]) else panic("it's a prefix")
   attributes = Attributes {

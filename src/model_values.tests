@@ -4,6 +4,15 @@ import ./random_terms { Datum, Shape, Term, prefixes }
 // The route's attributes and a policy's arguments, by their names.
 pub type Variables = Map<Text, Datum>
 
+pub fn route(destination: Int, preference: Int, path: [Int], tags: [Int]) -> Variables {
+  var variables = Variables()
+  variables["destination"] = :items([destination])
+  variables["preference"] = :number(preference)
+  variables["path"] = :items(copy path)
+  variables["communities"] = :items(copy tags)
+  variables
+}
+
 pub fn value(term: Term, variables: Variables) -> Datum {
   found: Datum = match term.form {
     :literal(datum) => datum

@@ -84,6 +84,8 @@ pub fn Author.pick(edit self, options: Str) -> Text {
   words[@rng.below(words.size)].replace("_", " ")
 }
 
+pub fn Author.kind(edit self) -> Kind { Kind.all[@rng.below(Kind.all.size)] }
+
 pub fn Author.new_line(edit self) {
   @text.add(if @rng.below(8) == 0 { " # }\n\n" } else { "\n" })
 }
@@ -102,7 +104,7 @@ pub fn Author.since(self, start: Size) -> Quote {
 // Declares some constants, each of which may use those before it.
 pub fn Author.constants(edit self) {
   for at in 0..8 {
-    kind = Kind.all[@rng.below(Kind.all.size)]
+    kind = @kind()
     @write("let c{at}: {kind.name} =")
     definition = @term(kind, 2)
     @names.push(("c{at}", kind, :constant(definition)))
