@@ -109,3 +109,9 @@ pub fn written(kind: random_terms.Kind, datum: Datum) -> Text? {
     :pattern | :asn_set | :prefix_set => none
   }
 }
+
+pub fn attribute_text(attributes: Variables, name: Str) -> Text {
+  (_, kind, _) =
+    random_terms.attributes.first_where(each => each.0 == name) else panic("a route has it")
+  written(kind, attributes.get(name) else panic("a route has it")) else panic("it's shown")
+}

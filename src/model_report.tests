@@ -1,0 +1,120 @@
+// The explanation that the model expects for a destination, to the letter.
+import ./model { Run }
+import ./model_values { Variables, attribute_text }
+import ./random_terms { Datum }
+
+pub data Contender { name: Text, place: Text, arrived: Variables, run: Run }
+
+const criteria: List<Text> = ["preference", "path length", "name"]
+
+// A preference, or a path's length.
+fn measure(datum: Datum) -> Int {
+  if datum is :items(path) { path.size } else { model_values.number(datum) }
+}
+
+fn measure_of(route: Variables, name: Str) -> Int {
+  measure(route.get(name) else panic("a route has it"))
+}
+
+fn Contender.preference(self) -> Int { measure_of(@run.route, "preference") }
+fn Contender.length(self) -> Int { measure_of(@run.route, "path") }
+
+// Knocks routes out a comparison at a time. Returns the one that's left, and the comparison that
+// left it alone.
+fn knock_out(all: [Contender]) -> (Contender, Text) {
+  var left = copy all
+  for criterion in criteria {
+    left = left.filter(a => left.all(b => match criterion {
+      "preference" => a.preference() >= b.preference()
+      "path length" => a.length() <= b.length()
+      else => a.name <= b.name
+    }))
+
+    if left is [only] { return (only, criterion) }
+  }
+
+  panic("the names differ")
+}
+
+fn comparison(winner: Contender, loser: Contender, criterion: Str) -> Text {
+  "by {criterion}: " + match criterion {
+    "preference" => "{winner.preference()} is higher than {loser.preference()}"
+    "path length" => "{winner.length()} is shorter than {loser.length()}"
+    else => "{winner.name} sorts before {loser.name}"
+  }
+}
+
+fn Contender.history(self, title: Str, target: Str) -> Text {
+  kept = @run.lines.filter_map(line => {
+    change = try line.change
+    if change.target != target or change.undone_at is not none { return none }
+    " -> {measure(change.after)} ({line.place})"
+  })
+
+  "    {title} of {@name}: {measure_of(@arrived, target)} ({@place}){kept.join("")}\n"
+}
+
+fn why(accepted: [Contender]) -> Text {
+  if accepted.size == 1 { return "  It's the only route that was accepted.\n" }
+  (winner, criterion) = knock_out(accepted)
+  rival = knock_out(accepted.filter(each => each.name != winner.name)).0
+  tie = match criterion {
+    "preference" => ""
+    "path length" => " Both have preference {rival.preference()}."
+    else => " Both have preference {rival.preference()} and path length {rival.length()}."
+  }
+
+  text =
+    "  Decided against the runner-up, {rival.name}, {comparison(winner, rival, criterion)}.{tie}\n"
+      + winner.history("preference", "preference")
+      + rival.history("preference", "preference")
+  if criterion == "preference" { return text }
+  text + winner.history("path length", "path") + rival.history("path length", "path")
+}
+
+fn Contender.standing(self, winner: Contender?) -> Text {
+  if @run.verdict == "reject" { return "was rejected at {@run.place}" }
+  if @run.verdict == "decline" { return "was declined at {@run.place}, and so isn't accepted" }
+  best = winner else panic("a route was accepted")
+  if best.name == @name { return "was accepted at {@run.place}, and wins" }
+  "was accepted at {@run.place}, but loses {comparison(best, self, knock_out([best, self]).1)}"
+}
+
+fn attributes_text(route: Variables) -> Text {
+  ["preference", "path", "communities"]
+    .map(name => "{name} {attribute_text(route, name)}")
+    .join(", ")
+}
+
+fn Contender.story(self) -> Text {
+  var rows: List<(Text, Text)> = [("arrives", attributes_text(@arrived))]
+  for line in @run.lines {
+    text = match line.change {
+      none => line.text
+      some(change) if change.undone_at is some(place) =>
+        "[discarded] {line.text}, undone by the decline at {place}"
+      some(_) => "[kept] {line.text}"
+    }
+
+    rows.push((line.place, "  ".repeat(line.depth) + text))
+  }
+
+  rows.push(("ends", attributes_text(@run.route)))
+  width = rows.map(row => row.0.size).max() else 0
+  rows.map(((place, text)) => "    {place.pad_end(width)}  {text}\n").join("")
+}
+
+pub fn explanation(destination: Str, contenders: [Contender]) -> Text {
+  accepted = contenders.filter(each => each.run.verdict == "accept")
+  winner: Contender? = if accepted.is_empty() { none } else { knock_out(accepted).0 }
+  var text: Text = match winner {
+    some(best) => "{destination}: {best.name} wins\n{why(accepted)}"
+    none => "{destination}: no route was accepted\n"
+  }
+
+  for each in contenders {
+    text.add("\n  {each.name} ({each.place}) {each.standing(winner)}\n{each.story()}")
+  }
+
+  text
+}
