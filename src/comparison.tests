@@ -57,7 +57,8 @@ test "so do a thousand fixed cases, which reach every kind of outcome" {
   texts = List.filled_by(1000, seed => compare(u64(seed)))
   for phrase in [
     "[kept]", "[discarded]", "by preference", "by path length", "by name", "only route", "no route",
-    "on reject", "so p1 accepts", "else if", "because", ") -> ",
+    "on reject", "so p1 accepts", "else if", "because", ") -> ", "would be -", "64-bit",
+    "[unsettled]",
   ] {
     expect texts.count(text => text.contains(phrase)) >= 20
   }

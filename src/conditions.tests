@@ -61,7 +61,6 @@ fn compare_with_model(seed: u64) -> Text {
   (at, preference, tag) = (author.rng.below(4), author.rng.below(3), author.rng.below(3))
   path = List.filled_by(author.rng.below(4), _ => author.rng.below(3))
   variables = model_values.route(at, preference, path, [tag])
-  holds = model_values.truth(model_values.value(condition, variables))
 
   destination = route.parse_prefix(random_terms.prefixes[at]) else panic("it's a prefix")
   attributes = Attributes {
@@ -72,6 +71,12 @@ fn compare_with_model(seed: u64) -> Text {
 
   scope = Scope { destination, attributes, parameters: [], arguments: [] }
   var reasons = List<Reason>()
+  holds = model_values.truth(model_values.value(condition, variables)) catch _ {
+    expect scope.test(branch.condition, edit reasons) fails Problem { .. }
+    expect scope.evaluate(branch.condition) fails Problem { .. }
+    return "overflow"
+  }
+
   expect scope.test(branch.condition, edit reasons) == holds
   expect truth(scope.evaluate(branch.condition)) == holds
   if condition.form is :binary(operator, left, _) {

@@ -1,6 +1,6 @@
 // A plain model of how policies run. It has no journal: a subpolicy works on a copy of the route,
 // which its caller drops if it declines.
-import ./model_values { Variables, truth, value, written }
+import ./model_values { Failure, Variables, truth, value, written }
 import ./random_policies { Action, Arm, Policies }
 import ./random_terms { Datum, Quote, Term }
 
@@ -8,8 +8,14 @@ import ./random_terms { Datum, Quote, Term }
 pub data Line { place: Text, depth: Int, text: Text, change: Change? = none }
 pub data Change { target: Text, after: Datum, undone_at: Text? = none }
 
-// There's no verdict until the policy has ended.
-pub data Run { route: Variables, lines: List<Line> = [], verdict: Text = "", place: Text = "" }
+// There's no verdict until the policy has ended. It's "fail" if there's a message.
+pub data Run {
+  route: Variables,
+  lines: List<Line> = [],
+  verdict: Text = "",
+  place: Text = "",
+  message: Text = "",
+}
 
 // One call of a policy.
 type Call { policies: read Policies, policy: Int = 0, arguments: List<Datum> = [], depth: Int = 0 }
@@ -18,7 +24,10 @@ pub fn run_outermost(policies: Policies, route: Variables) -> Run { Call { polic
 
 fn Call.run(self, route: Variables) -> Run {
   var run = Run { route }
-  @perform(@policies[@policy], edit run)
+  @perform(@policies[@policy], edit run) catch e {
+    return Run { ..run, verdict: "fail", place: e.place, message: e.message }
+  }
+
   if run.verdict != "decline" { return run }
   for edit line in run.lines {
     if edit line.change is some(change) { change.undone_at = change.undone_at else run.place }
@@ -49,6 +58,7 @@ fn Call.perform(self, actions: [Action], edit run: Run) {
         arguments = terms.map(term => value(term, @variables(run)))
         inner = Call { ..self, policy, arguments, depth: @depth + 1 }.run(run.route)
         run = Run { route: inner.route, lines: run.lines + inner.lines }
+        if inner.verdict == "fail" { fail Failure { place: inner.place, message: inner.message } }
         if handlers.first_where(handler => handler.verdict == inner.verdict) is some(handler) {
           run.lines.push(@line(handler.quote.place, handler.quote.text))
           @perform(handler.body, edit run)
@@ -67,6 +77,11 @@ fn Call.perform(self, actions: [Action], edit run: Run) {
 
 fn Call.change(self, quote: Quote, target: Str, term: Term, edit run: Run) {
   after = value(term, @variables(run))
+  if after is :number(number) and not 0 <= number <= 4294967295 {
+    message = "the preference would be {number}, which isn't from 0 to 4294967295"
+    fail Failure { place: quote.place, message }
+  }
+
   was = model_values.attribute_text(run.route, target)
   run.route[target] = after
   now = model_values.attribute_text(run.route, target)

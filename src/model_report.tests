@@ -73,9 +73,10 @@ fn why(accepted: [Contender]) -> Text {
 }
 
 fn Contender.standing(self, winner: Contender?) -> Text {
+  if @run.verdict == "fail" { return "failed at {@run.place}: {@run.message}" }
   if @run.verdict == "reject" { return "was rejected at {@run.place}" }
   if @run.verdict == "decline" { return "was declined at {@run.place}, and so isn't accepted" }
-  best = winner else panic("a route was accepted")
+  best = winner else return "was accepted at {@run.place}"
   if best.name == @name { return "was accepted at {@run.place}, and wins" }
   "was accepted at {@run.place}, but loses {comparison(best, self, knock_out([best, self]).1)}"
 }
@@ -93,22 +94,34 @@ fn Contender.story(self) -> Text {
       none => line.text
       some(change) if change.undone_at is some(place) =>
         "[discarded] {line.text}, undone by the decline at {place}"
+      some(_) if @run.verdict == "fail" => "[unsettled] {line.text}"
       some(_) => "[kept] {line.text}"
     }
 
     rows.push((line.place, "  ".repeat(line.depth) + text))
   }
 
-  rows.push(("ends", attributes_text(@run.route)))
+  if @run.verdict != "fail" { rows.push(("ends", attributes_text(@run.route))) }
   width = rows.map(row => row.0.size).max() else 0
   rows.map(((place, text)) => "    {place.pad_end(width)}  {text}\n").join("")
 }
 
+pub fn has_failed(contenders: [Contender]) -> Bool {
+  contenders.any(each => each.run.verdict == "fail")
+}
+
 pub fn explanation(destination: Str, contenders: [Contender]) -> Text {
   accepted = contenders.filter(each => each.run.verdict == "accept")
-  winner: Contender? = if accepted.is_empty() { none } else { knock_out(accepted).0 }
+  winner: Contender? = if has_failed(contenders) or accepted.is_empty() {
+    none
+  } else {
+    knock_out(accepted).0
+  }
+
   var text: Text = match winner {
     some(best) => "{destination}: {best.name} wins\n{why(accepted)}"
+    none if has_failed(contenders) =>
+      "{destination}: no winner can be named, because a route's evaluation failed\n"
     none => "{destination}: no route was accepted\n"
   }
 

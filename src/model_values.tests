@@ -4,6 +4,9 @@ import ./random_terms { Datum, Shape, Term, prefixes }
 // The route's attributes and a policy's arguments, by their names.
 pub type Variables = Map<Text, Datum>
 
+// A route can't be evaluated any further.
+pub data Failure { place: Text, message: Text }
+
 pub fn route(destination: Int, preference: Int, path: [Int], tags: [Int]) -> Variables {
   var variables = Variables()
   variables["destination"] = :items([destination])
@@ -26,6 +29,7 @@ pub fn value(term: Term, variables: Variables) -> Datum {
     :binary("and", a, b) => :truth(truth(value(a, variables)) and truth(value(b, variables)))
     :binary("or", a, b) => :truth(truth(value(a, variables)) or truth(value(b, variables)))
     :binary(operator, a, b) => apply(operator, value(a, variables), value(b, variables))
+      else fail Failure { place: term.quote.place, message: "this doesn't fit in a 64-bit number" }
   }
 
   if term.kind is :community_set { :items(Set.of(items(found)).keys().sorted()) } else { found }
@@ -36,7 +40,8 @@ fn length(operand: Term, found: [Int]) -> Int {
   prefixes[found[0]].split('/').last()?.to_int() else panic("a prefix has a length")
 }
 
-fn apply(operator: Str, a: Datum, b: Datum) -> Datum {
+// Returns none for an overflow.
+fn apply(operator: Str, a: Datum, b: Datum) -> Datum? {
   match (operator, a, b) {
     ("==", _, _) => :truth(a == b)
     ("!=", _, _) => :truth(a != b)
@@ -44,7 +49,8 @@ fn apply(operator: Str, a: Datum, b: Datum) -> Datum {
     ("<=", :number(x), :number(y)) => :truth(x <= y)
     (">", :number(x), :number(y)) => :truth(x > y)
     (">=", :number(x), :number(y)) => :truth(x >= y)
-    ("+", :number(x), :number(y)) => :number(x + y)
+    ("+", :number(x), :number(y)) => :number(try x.checked_add(y))
+    ("-", :number(x), :number(y)) => :number(try x.checked_sub(y))
     ("+", :items(xs), :items(ys)) => :items(xs + ys)
     ("-", :items(xs), :items(ys)) => :items(xs.filter(x => not ys.has(x)))
     ("in" | "overlaps", :items(xs), :items(ys)) => :truth(xs.any(x => ys.has(x)))

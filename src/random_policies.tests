@@ -77,7 +77,7 @@ fn Writer.end(edit self) -> Action {
 }
 
 const changes: List<(Text, Kind, Text, Kind)> = [
-  ("preference", :number, "= +=", :number),
+  ("preference", :number, "= += -=", :number),
   ("preference", :number, "= +=", :number),
   ("path", :path, "=", :path),
   ("path", :path, "-=", :asn),

@@ -151,7 +151,8 @@ fn Author.compound(edit self, kind: Kind, depth: Int) -> Form {
   is_heads = @rng.below(2) == 0
   match kind {
     :bool => @condition(depth)
-    :number if is_heads => @binary(:number, "+", :number, 0)
+    :number if @rng.below(6) == 0 and @names.has(attributes[1]) => @huge_sum()
+    :number if is_heads => @binary(:number, "+ + -", :number, 0)
     :number => {
       operand = @term(if @rng.below(4) == 0 { :prefix } else { :path }, 0)
       @write(". length")
@@ -167,6 +168,22 @@ fn Author.compound(edit self, kind: Kind, depth: Int) -> Form {
     :pattern => @pattern("/", "/", depth)
     :asn | :community | :prefix => @literal(kind)
   }
+}
+
+// This is out of a preference's range, or overflows, unless the route's preference is 0. It reads
+// the route, since the checker would refuse a constant that overflows.
+fn Author.huge_sum(edit self) -> Form {
+  huge = if @rng.below(2) == 0 { 4294967295 } else { Int.max_value() }
+  start = @words.size
+  @write("preference")
+  left = Term { kind: :number, quote: @since(start), form: :variable("preference") }
+  @write("+")
+  @write("{huge}")
+  :binary("+", left, Term {
+    kind: :number,
+    quote: @since(start + 2),
+    form: :literal(:number(huge)),
+  })
 }
 
 fn Author.condition(edit self, depth: Int) -> Form {
