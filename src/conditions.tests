@@ -54,7 +54,7 @@ fn compare_with_model(seed: u64) -> Text {
   condition = author.term(:bool, 3)
   author.write("\{} accept }")
 
-  program = checker.compile([File { name: "", text: author.text }])
+  program = checker.compile(author.texts.map(text => File { name: "", text }))
   policy = program.policies.get("p") else panic("it's declared")
   :branch([branch], _) = policy.body[0] else panic("it begins with an if")
 

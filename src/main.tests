@@ -1,5 +1,6 @@
 // These tests run the real main on a simulated machine.
 import server/scenarios { CommandResult, run_command, start_command, write_file }
+import ./random_cases
 
 const good_routes = "a ::/0 preference 1\n"
 
@@ -100,5 +101,31 @@ test "a reader that goes away ends the tool with 141" with scenarios {
     process = start_command("run p -r r")
     process.close_output()
     expect process.wait_for_exit(1m) == 141
+  })
+}
+
+// Runs random policies on random routes, and returns what was printed.
+fn compare_with_model(seed: u64) -> Text {
+  trial = random_cases.valid(seed)
+  for (name, text) in trial.files { write_file(name, text) }
+  expect run_command(trial.command) == trial.expected
+  trial.expected.stdout
+}
+
+test "the explanation agrees with the model" (seed: u64) with scenarios {
+  scenarios.run(main, autostart: false, () => { _ = compare_with_model(seed) })
+}
+
+test "so do a thousand fixed cases, which reach every kind of outcome" with scenarios {
+  set_time_limit(120s)
+  scenarios.run(main, autostart: false, () => {
+    texts = List.filled_by(1000, seed => compare_with_model(u64(seed)))
+    for phrase in [
+      "[kept]", "[discarded]", "by preference", "by path length", "by name", "only route",
+      "no route", "on reject", "so p1 accepts", "else if", "because", ") -> ", "would be -",
+      "64-bit", "[unsettled]", "decline at p:", "decline at q:", "\n\n::/0: ", "\n\n10.0.0.0/16: ",
+    ] {
+      expect texts.count(text => text.contains(phrase)) >= 20
+    }
   })
 }

@@ -110,7 +110,7 @@ pub fn has_failed(contenders: [Contender]) -> Bool {
   contenders.any(each => each.run.verdict == "fail")
 }
 
-pub fn explanation(destination: Str, contenders: [Contender]) -> Text {
+pub fn explanation(destination: Str, contenders: [Contender], is_brief: Bool) -> Text {
   accepted = contenders.filter(each => each.run.verdict == "accept")
   winner: Contender? = if has_failed(contenders) or accepted.is_empty() {
     none
@@ -126,7 +126,8 @@ pub fn explanation(destination: Str, contenders: [Contender]) -> Text {
   }
 
   for each in contenders {
-    text.add("\n  {each.name} ({each.place}) {each.standing(winner)}\n{each.story()}")
+    headline = "  {each.name} ({each.place}) {each.standing(winner)}\n"
+    text.add(if is_brief { headline } else { "\n{headline}{each.story()}" })
   }
 
   text

@@ -34,6 +34,7 @@ pub fn make_up(edit author: Author) -> Policies {
 
 fn Writer.declaration(edit self, policy: Int) -> List<Action> {
   @policy = policy
+  @author.pick_file()
   shared_names = @author.names.size
   var parameters = List<Text>()
   for at, kind in @signatures[policy] {

@@ -1,5 +1,5 @@
-// Makes up well-typed expressions of every type, and writes them into a policy file. It uses none
-// of the real code.
+// Makes up well-typed expressions of every type, and writes them into two policy files. It uses
+// none of the real code.
 import random
 
 pub type Kind =
@@ -70,12 +70,15 @@ pub const comparisons: List<(Kind, Text, Kind)> = [
   (:community_set, "== != overlaps", :community_set),
 ]
 
+pub const file_names: List<Text> = ["p", "q"]
+
 // `names` has what an expression may read. `words` has all that's been written, each with its
 // place.
 pub data Author {
   rng: random.Rng,
   names: List<(Text, Kind, Form)> = [],
-  text: Text = "",
+  texts: List<Text> = ["", ""],
+  file: Size = 0,
   words: List<Quote> = [],
 }
 
@@ -86,15 +89,19 @@ pub fn Author.pick(edit self, options: Str) -> Text {
 
 pub fn Author.kind(edit self) -> Kind { Kind.all[@rng.below(Kind.all.size)] }
 
+pub fn Author.pick_file(edit self) { @file = @rng.below(file_names.size) }
+
+pub fn Author.place(self) -> Text { "{file_names[@file]}:{@texts[@file].count("\n") + 1}" }
+
 pub fn Author.new_line(edit self) {
-  @text.add(if @rng.below(8) == 0 { " # }\n\n" } else { "\n" })
+  @texts[@file].add(if @rng.below(8) == 0 { " # }\n\n" } else { "\n" })
 }
 
 // Now and then it begins a line, so that a statement's parts are on different ones.
 pub fn Author.write(edit self, text: Str) {
   if @rng.below(6) == 0 { @new_line() }
-  @text.add(" {text}")
-  @words.push(Quote { place: "p:{@text.count("\n") + 1}", text })
+  @texts[@file].add(" {text}")
+  @words.push(Quote { place: @place(), text })
 }
 
 pub fn Author.since(self, start: Size) -> Quote {
@@ -105,6 +112,7 @@ pub fn Author.since(self, start: Size) -> Quote {
 pub fn Author.constants(edit self) {
   for at in 0..8 {
     kind = @kind()
+    @pick_file()
     @write("let c{at}: {kind.name} =")
     definition = @term(kind, 2)
     @names.push(("c{at}", kind, :constant(definition)))

@@ -1,0 +1,79 @@
+// Makes up whole runs of the command, each with the result that the model expects.
+import random
+import server/scenarios { CommandResult }
+import ./model
+import ./model_report { Contender }
+import ./model_values
+import ./random_policies { Policies }
+import ./random_terms { Author, file_names, prefixes }
+
+// Each file has its name and its text.
+pub data Trial { files: List<(Text, Text)>, command: Text, expected: CommandResult }
+
+// The routes file, and each route in it with its destination.
+type Routes { text: Text = "", all: List<(Int, Contender)> = [] }
+
+// The destinations are interleaved and share their routes' names, which are in no order.
+fn make_up_routes(edit author: Author, policies: Policies) -> Routes {
+  var routes = Routes {}
+  destinations = List.filled_by(1 + author.rng.below(3), _ => author.rng.below(prefixes.size))
+  for _ in 0..=author.rng.below(5 * destinations.size) {
+    destination = destinations[author.rng.below(destinations.size)]
+    name = author.pick("a b B ab r2 r10 z-1 z.1")
+    if routes.all.any(each => each.0 == destination and each.1.name == name) { continue }
+    if author.rng.below(4) == 0 { routes.text.add("# A comment\n") }
+
+    path = List.filled_by(author.rng.below(3), _ => author.rng.below(3))
+    (preference, tag) = (author.rng.below(3), author.rng.below(3))
+    place = "r:{routes.text.count("\n") + 1}"
+    routes.text.add("{name} {prefixes[destination]} preference {preference}")
+    routes.text.add(" path {path.map(n => "{n}").join(" ")} communities 1:{tag}\n")
+
+    arrived = model_values.route(destination, preference, path, [tag])
+    run = model.run_outermost(policies, arrived)
+    routes.all.push((destination, Contender { name, place, arrived, run }))
+  }
+
+  routes
+}
+
+fn Routes.expected(self, is_brief: Bool) -> CommandResult {
+  var explanations = List<Text>(), failures = 0
+  for destination in Set.of(@all.map(each => each.0)) {
+    contenders = @all.filter(each => each.0 == destination).map(each => each.1)
+    explanations.push(model_report.explanation(prefixes[destination], contenders, is_brief))
+    if model_report.has_failed(contenders) { failures += 1 }
+  }
+
+  stdout = explanations.join("\n")
+  if failures == 0 { return CommandResult { stdout } }
+  stderr =
+    "routepick: evaluation failed for {failures} destination{if failures > 1 { "s" } else { "" }}\n"
+  CommandResult { exit_code: 3, stdout, stderr }
+}
+
+// Some of them are saved as on Windows.
+fn files_of(edit author: Author, routes: Routes) -> List<(Text, Text)> {
+  files: List<(Text, Text)> = [
+    (file_names[0], author.texts[0]),
+    (file_names[1], author.texts[1]),
+    ("r", routes.text),
+  ]
+  files.map(((name, text)) => {
+    (name, if author.rng.below(4) == 0 { "\u{feff}{text.replace("\n", "\r\n")}" } else { text })
+  })
+}
+
+fn command(edit author: Author) -> Text { "run {author.pick("p_q q_p")} --routes r --policy p0" }
+
+pub fn valid(seed: u64) -> Trial {
+  var author = Author { rng: random.new(seed) }
+  policies = random_policies.make_up(edit author)
+  routes = make_up_routes(edit author, policies)
+  is_brief = author.rng.below(8) == 0
+  Trial {
+    files: files_of(edit author, routes),
+    command: command(edit author) + if is_brief { " --brief" } else { "" },
+    expected: routes.expected(is_brief),
+  }
+}
