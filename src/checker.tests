@@ -68,6 +68,12 @@ test "constants are constant" {
     == ["1 `a` has to be a number, but this is an asn"]
 }
 
+test "a constant may use a later one in any part of its value, but never itself" {
+  use = each("not b", "true == b", "b == true", "true and b", "b or false")
+  expect mistakes("let a: bool = {use} let b: bool = true").is_empty()
+  expect mistakes("let a: bool = {use} let b: bool = a") == ["1 circular definition: a -> b -> a"]
+}
+
 test "a name means one thing" {
   text = `
     let a: number = 1

@@ -129,3 +129,22 @@ test "so do a thousand fixed cases, which reach every kind of outcome" with scen
     }
   })
 }
+
+fn expect_refusal(seed: u64) {
+  trial = random_cases.flawed(seed)
+  for (name, text) in trial.files { write_file(name, text) }
+  done = run_command(trial.command)
+  expect done.exit_code == 1 and done.stdout == ""
+  lines = done.stderr.lines()
+  expect lines[0].starts_with("{trial.place}:") and lines[0].ends_with(": {trial.message}")
+  expect lines[3..] == ["routepick: 1 mistake, so no route was evaluated"]
+}
+
+test "a mistake in any block is reported at its own line" (seed: u64) with scenarios {
+  scenarios.run(main, autostart: false, () => expect_refusal(seed))
+}
+
+test "so it is in five hundred fixed cases" with scenarios {
+  set_time_limit(120s)
+  scenarios.run(main, autostart: false, () => for seed in 0..500 { expect_refusal(u64(seed)) })
+}

@@ -68,12 +68,51 @@ fn command(edit author: Author) -> Text { "run {author.pick("p_q q_p")} --routes
 
 pub fn valid(seed: u64) -> Trial {
   var author = Author { rng: random.new(seed) }
-  policies = random_policies.make_up(edit author)
+  (policies, _) = random_policies.make_up(edit author)
   routes = make_up_routes(edit author, policies)
   is_brief = author.rng.below(8) == 0
   Trial {
     files: files_of(edit author, routes),
     command: command(edit author) + if is_brief { " --brief" } else { "" },
     expected: routes.expected(is_brief),
+  }
+}
+
+// The policies have one mistake, which is reported at `place` with `message`.
+pub data Flawed { files: List<(Text, Text)>, command: Text, place: Text, message: Text }
+
+// Each statement has one mistake. `f` is a policy that takes a number and an AS.
+const type_errors: List<(Text, Text)> = [
+  ("preference = AS1", "`preference` has to be a number, but this is an asn"),
+  ("prepend AS1, 1:1", "a community can't be part of a path"),
+  ("path -= \{AS1, nothing}", "there's no constant or parameter named `nothing`"),
+  ("communities += 1", "`+` can't be used on a community_set and a number"),
+  ("if true \{} else if path \{}", "a condition has to be a bool, but this is a path"),
+  ("if true or not preference \{}", "`not` can't be used on a number"),
+  ("if path matches /(AS1 | 1:1)*/ \{}", "a community can't be part of a pattern"),
+  ("call f(1, 2)", "`b` of `f` has to be an asn, but this is a number"),
+  ("call f(1)", "`f` takes 2 arguments, not 1"),
+  ("call g", "there's no policy named `g`"),
+]
+
+// Puts a type error or a circular call into any block of valid policies.
+pub fn flawed(seed: u64) -> Flawed {
+  var author = Author { rng: random.new(seed) }
+  (policies, gaps) = random_policies.make_up(edit author)
+  author.write("policy f(a: number, b: asn) \{ accept }")
+  gap = gaps[author.rng.below(gaps.size)]
+  (statement, message) = if author.rng.below(3) == 0 {
+    (gap.own_call, "circular call: p{gap.policy} -> p{gap.policy}")
+  } else {
+    type_errors[author.rng.below(type_errors.size)]
+  }
+
+  author.texts[gap.file].insert(gap.offset, statement)
+  routes = make_up_routes(edit author, policies)
+  Flawed {
+    files: files_of(edit author, routes),
+    command: command(edit author),
+    place: gap.place,
+    message,
   }
 }

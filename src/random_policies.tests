@@ -16,10 +16,13 @@ pub type Action =
 // The policy at each position is named p0, p1 and so on, and its parameters x0, x1 and so on.
 pub type Policies = List<List<Action>>
 
-// `signatures` has the types of each policy's parameters, and `policy` is the one being written.
-type Writer { author: Author, signatures: List<List<Kind>>, policy: Int = 0 }
+// Somewhere that another statement could go, and a well-typed call of the policy that it's in.
+pub data Gap { file: Size, offset: Size, place: Text, policy: Int, own_call: Text }
 
-pub fn make_up(edit author: Author) -> Policies {
+// `signatures` has the types of each policy's parameters, and `policy` is the one being written.
+type Writer { author: Author, signatures: List<List<Kind>>, policy: Int = 0, gaps: List<Gap> = [] }
+
+pub fn make_up(edit author: Author) -> (Policies, List<Gap>) {
   author.constants()
   author.names.append(random_terms.attributes)
   signatures = List.filled_by(
@@ -29,7 +32,7 @@ pub fn make_up(edit author: Author) -> Policies {
   var writer = Writer { author, signatures }
   policies = List.filled_by(policy_count, at => writer.declaration(at))
   author = writer.author
-  policies
+  (policies, writer.gaps)
 }
 
 fn Writer.declaration(edit self, policy: Int) -> List<Action> {
@@ -44,7 +47,7 @@ fn Writer.declaration(edit self, policy: Int) -> List<Action> {
 
   _ = @begin("policy p{policy}({parameters.join(", ")}) \{")
   body = @actions(0) + [@end()]
-  @author.write("}")
+  @close()
   @author.names.truncate(shared_names)
   body
 }
@@ -68,8 +71,23 @@ fn Writer.actions(edit self, depth: Int) -> List<Action> {
 fn Writer.block(edit self, depth: Int) -> List<Action> {
   @author.write("\{")
   body = @actions(depth + 1)
-  @author.write("}")
+  @close()
   body
+}
+
+// The end of a block is a gap, even if a verdict has come first.
+fn Writer.close(edit self) {
+  @author.new_line()
+  arguments = List.filled_by(@signatures[@policy].size, at => "x{at}").join(", ")
+  @gaps.push(Gap {
+    file: @author.file,
+    offset: @author.texts[@author.file].size,
+    place: @author.place(),
+    policy: @policy,
+    own_call: "call p{@policy}({arguments})",
+  })
+
+  @author.write("}")
 }
 
 fn Writer.end(edit self) -> Action {
