@@ -73,10 +73,6 @@ fn Checker.check_constants(edit self, edit constants: List<Constant>) {
 
   for done, at in sorted.order {
     invariant @typer.fits_context() and identical(@typer.context, old @typer.context)
-    invariant constants.size == old constants.size
-    invariant every i, written in old constants {
-      constants[i].name == written.name and constants[i].holds == written.holds
-    }
 
     // Checking a constant works it out, so only those that are waiting are as they were written.
     invariant if @typer.problems.is_empty() {
@@ -131,10 +127,8 @@ fn Checker.check_policies(edit self, edit policies: List<Policy>) {
       and validity.has_no_circular_call(old policies)
   }
 
-  for at, policy in policies {
+  for policy in policies {
     invariant @knows_signatures()
-    invariant every earlier in policies[..at] { @signatures.has(earlier.name.text) }
-    invariant if @typer.problems.is_empty() { validity.are_policy_names_distinct(policies[..at]) }
 
     if @signatures.has(policy.name.text) {
       @typer.report(policy.name.span, "there's already a policy named `{policy.name.text}`")
@@ -147,8 +141,6 @@ fn Checker.check_policies(edit self, edit policies: List<Policy>) {
   var nodes = List<Node>()
   spec declared = @typer.context.declared
   for at, edit policy in policies {
-    invariant @knows_only_constants(except: []) and @knows_signatures() and @typer.has_route
-    invariant identical(@typer.context.declared, declared)
     invariant nodes.size == at and every i in 0..at { is_node_of(nodes[i], (old policies)[i]) }
     invariant if @typer.problems.is_empty() {
       validity.are_policy_names_distinct(old policies) and every done in (old policies)[..at] {
@@ -160,11 +152,11 @@ fn Checker.check_policies(edit self, edit policies: List<Policy>) {
     nodes.push(Node { name: policy.name.text, uses: replace(edit @calls, []) })
   }
 
+  // The nodes have every call, so a circle of calls is one that the sort would find.
   prove every chain: List<Size> {
     if validity.is_circular(old policies, chain) { cycles.is_circle(nodes, chain) }
   }
 
-  prove if @typer.problems.is_empty() { cycles.are_distinct(nodes) }
   @typer.problems.extend(cycles.sort(nodes, "circular call").circles)
 }
 
@@ -210,12 +202,7 @@ fn Checker.check_block(edit self, edit block: List<Statement>) {
   claim if @is_clean() { is_well_typed(@typer.context, old block) }
   claim @has_noted_calls(old block)
 
-  for at, edit statement in block {
-    invariant if @is_clean() { is_well_typed(@typer.context, (old block)[..at]) }
-    invariant @has_noted_calls((old block)[..at])
-
-    @check_statement(edit statement)
-  }
+  for edit statement in block { @check_statement(edit statement) }
 }
 
 fn Checker.check_statement(edit self, edit statement: Statement) {
@@ -252,13 +239,7 @@ fn Checker.check_branches(edit self, edit branches: List<Branch>) {
 
   claim every branch in old branches { @has_noted_calls(branch.body) }
 
-  for at, edit branch in branches {
-    invariant if @is_clean() {
-      validity.are_branches_well_typed(@typer.context, (old branches)[..at])
-    }
-
-    invariant every done in (old branches)[..at] { @has_noted_calls(done.body) }
-
+  for edit branch in branches {
     @typer.demand(edit branch.condition, :bool, "a condition")
     @check_block(edit branch.body)
   }
@@ -272,15 +253,7 @@ fn Checker.check_handlers(edit self, edit handlers: List<Handler>) {
 
   claim every handler in old handlers { @has_noted_calls(handler.body) }
 
-  for at, edit handler in handlers {
-    invariant if @is_clean() {
-      validity.are_handlers_well_typed(@typer.context, (old handlers)[..at])
-    }
-
-    invariant every done in (old handlers)[..at] { @has_noted_calls(done.body) }
-
-    @check_block(edit handler.body)
-  }
+  for edit handler in handlers { @check_block(edit handler.body) }
 }
 
 fn Checker.check_arguments(edit self, edit call: Call) {

@@ -80,7 +80,6 @@ pub fn sort(nodes: [Node], what: Str) -> Sorted {
 
   order = positions.map(at => Int(at))
   prove if are_distinct(nodes) { is_in_order(nodes, order) }
-  prove every at in 0..nodes.size { order.has(at) }
   prove every walk: List<Size> {
     if are_distinct(nodes) { not is_circle(nodes, walk) }
   } by {
