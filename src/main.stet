@@ -52,6 +52,7 @@ fn perform(command: Command, edit sources: Sources) {
   claim before evaluator.evaluate(_, _, _) { checker.compile returned _ }
 
   // The routes that are explained are all those that were read.
+  claim after route_file.parse(_, _) returned _ { explain_all called }
   claim before explain_all(routes: given) {
     last route_file.parse returned parsed and identical(given, parsed)
   }
@@ -101,8 +102,8 @@ fn explain_all(
       }
   }
 
-  // No destination is left out.
-  claim if succeeds {
+  // No destination is left out, even if a route fails, unless the output is lost.
+  claim if succeeds or fails Stop { failure: :route_failed, .. } {
     every each in old routes { report.explain(destination: each.destination) called }
   }
 
