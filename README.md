@@ -126,22 +126,57 @@ So `/AS1 .*/` was learned from AS1, `/.* AS1/` began there, and `//` is the empt
 
 ## What's proved and what's tested
 
-Proved, for every input:
-- After a policy declines, the route is exactly the one that was passed to it, and every change made
-  since, at any depth, is marked as discarded. The caller's earlier changes are left alone.
-- The final route is the original with just the changes that are marked as kept.
+### Proved, for every input
+
+**Rolling back**
+- After a policy declines, the route is exactly the one that was passed to it, and later conditions
+  are tested on that route. The caller's earlier changes are left alone.
+- A change is marked as discarded exactly when a policy that was running at the time, at any depth,
+  goes on to decline. So an accept or a reject discards nothing. The decline that a change names is
+  the first such one.
+- Each change is among the route's steps once, in order. The final route is the original with just
+  the changes that are marked as kept, and its verdict and line are those of the last `accept`,
+  `reject` or `decline` among its steps.
+
+These are about the steps that the evaluator records. That it runs the right statements, and gets
+the right values from them, is only tested.
+
+**Choosing the winner**
+- Each destination in the routes that were read is decided among all of its routes and no others,
+  each as the policy left it. No two of them have the same name.
 - A winner was accepted, and no accepted route has a higher preference, or the same one and a shorter
-  path. There's a winner whenever a route was accepted and no evaluation failed.
-- The ranking's runner-up is the best of the other accepted routes, and the comparison that it names
-  is the first after which the winner stands alone.
+  path, or the same of both and an earlier name. There's a winner exactly when a route was accepted
+  and no evaluation failed.
+- There's a runner-up exactly when another route was accepted, and it's the best of those. The
+  comparison that's named is the one by which the winner beats it, and no rival needs a later one.
+
+These stop at the decision that's handed to the report. Putting it into words is only tested.
+
+**Checking**
+- No route is evaluated until the policies have passed the checker.
+- Policies that pass have no type error in any constant, assignment, condition or argument, in any
+  branch or handler, whether or not it can run. Each call names a policy, and has the arguments that
+  it takes. [src/validity.stet](src/validity.stet) has the rules.
+- No two of them have the same name, and no chain of calls leads back to where it began, even through
+  branches that never run.
 - An operator that's given values of types that it's allowed returns the type that the checker
   expects, unless a number overflows.
 
-Only tested:
-- That a policy which doesn't decline keeps its changes, that conditions read the restored route, and
-  that the printed explanation and its line numbers say what happened. These are compared with a
-  plain model on random policies.
-- That the checker finds every type error and circular call, and that what it passes can't crash.
-- Parsing, grouping routes by destination, the operators' answers, sets and patterns.
+These start from the parsed files, and take the table of what each operator allows as given. They
+don't say that valid policies pass, or that working out their constant parts keeps their meaning.
 
-Checked at run time: that a preference stays in its range, and that a number doesn't overflow.
+### Only tested
+
+- All that's printed, and every line that's cited. The whole output and the exit code are compared
+  with a plain model's, on random policies in two files and routes to several destinations. Those have
+  constants and parameters of every type, sets, patterns, `else if`, handlers and routes that fail.
+  That also tests that valid policies pass, and the operators' answers.
+- That a mistake is reported at its own line, by putting one into any block of a random policy.
+- That a constant can't be defined by itself, that constants and parameters can't share a name, that
+  every way through a policy needs a verdict, and that what the checker passes can't crash.
+- Reading policy files and routes.
+
+### Checked at run time
+
+That a preference stays in its range, that a number doesn't overflow, that nesting stays within its
+limits, and that policies which are refused for a circle get a message that describes one.
