@@ -66,6 +66,17 @@ test "a mistake in the routes stops everything" with scenarios {
   })
 }
 
+test "a line that ends with just a CR isn't lost in a comment" with scenarios {
+  with_files(`policy main { accept }`, "a ::/0 preference 1 # old\rb ::/0 preference 2\r", () => {
+    write_file("q", "policy main \{\n  # never\r  reject\n  accept\n}")
+    for (command, place) in [("run p -r r", "r:1:26"), ("run q -r r", "q:2:10")] {
+      done = run_command(command)
+      expect done.exit_code == 1 and done.stdout == ""
+      expect done.stderr.lines()[0] == "{place}: lines have to end with LF or CR LF"
+    }
+  })
+}
+
 test "the outermost policy has to exist, and have no parameters" with scenarios {
   with_files(`policy f(n: number) { accept } policy g { reject }`, good_routes, () => {
     expect run_command("run p -r r") == refusal(
