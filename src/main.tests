@@ -141,6 +141,27 @@ test "so do a thousand fixed cases, which reach every kind of outcome" with scen
   })
 }
 
+// These are all that Unicode counts as line breaks, so an editor may show any of them as one.
+test "however a file's lines end, it's explained as it looks or refused" (seed: u64)
+    with scenarios {
+  ending = each("\n", "\r\n", "\r", "\u{b}", "\u{c}", "\u{85}", "\u{2028}", "\u{2029}")
+  scenarios.run(main, autostart: false, () => {
+    trial = random_cases.valid(seed)
+    for (name, text) in trial.files { write_file(name, text) }
+    for (name, text) in trial.files {
+      write_file(name, text.lines().map(line => "{line}{ending}").join(""))
+      done = run_command(trial.command)
+      if ending.has('\n') or done.exit_code != 1 {
+        expect done == trial.expected
+      } else {
+        expect done.stdout == "" and done.stderr.starts_with("{name}:1:")
+      }
+
+      write_file(name, text)
+    }
+  })
+}
+
 fn expect_refusal(seed: u64) {
   trial = random_cases.flawed(seed)
   for (name, text) in trial.files { write_file(name, text) }
