@@ -38,4 +38,5 @@
   evaluation fails if its calls and blocks together go more than 1,000 deep. Both protect the stack.
 - Destinations are explained in the order that they first appear, and so are their routes.
 - Quoted source is cut off after about 100 bytes.
-- Files are UTF-8, and may have a byte-order mark or CR LF.
+- Files are UTF-8, and may have a byte-order mark. Lines end with LF or CR LF. Any other line break
+  within a line, such as a lone CR, is a mistake, even in a comment.

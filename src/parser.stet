@@ -35,6 +35,7 @@ pub fn parse(files: [File]) -> Declarations {
 }
 
 fn parse_file(file: Size, text: Str, edit found: Declarations) {
+  source.check_line_ends(file, text)
   var parser = Parser { tokens: lexer.tokenize(file, text) }
   parser.declarations(edit found) catch TooDeep {} { fail too_deep(parser.next().span) }
 }

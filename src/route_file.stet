@@ -86,11 +86,12 @@ spec fn are_told_apart(routes: [Route]) -> Bool {
   }
 }
 
-// Fails with a problem for each line that's wrong.
+// Fails with a problem for each line that's wrong, or with one if the lines can't be told apart.
 pub fn parse(file: Size, text: Str) -> List<Route> {
   // The last tie-breaker never ties.
   claim if succeeds { are_told_apart(result) }
 
+  source.check_line_ends(file, text) catch problem { fail Problems { all: [problem] } }
   var routes = List<Route>(), problems = List<Problem>()
   var first_lines = Map<(addr.Net, Text), Size>()
   content = text.trim_prefix("\u{feff}")

@@ -15,6 +15,25 @@ pub data Problems { all: List<Problem> }
 pub data File { name: Text, text: Text }
 pub data Sources { files: List<File> }
 
+// An editor may begin a new line at any of these, but the readers only do at LF.
+const other_breaks: List<Text> = ["\r", "\u{b}", "\u{c}", "\u{85}", "\u{2028}", "\u{2029}"]
+
+// Fails if a line looks like two, since a comment in the first would hide the second.
+pub fn check_line_ends(file: Size, text: Str) {
+  var offset = 0, number = 0
+  for line in text.split('\n') {
+    number += 1
+    content = line.trim()
+    if other_breaks.filter_map(other => content.bytes.find_bytes(other)).min() is some(at) {
+      start = offset + line.size - line.trim_start().size + at
+      span = Span { file, line: number, start, end: start }
+      fail Problem { span, message: "lines have to end with LF or CR LF" }
+    }
+
+    offset += line.size + 1
+  }
+}
+
 // A set that's written in place can be thousands of lines long, so quotes are cut short.
 const max_quote_bytes = 100
 const word_ends = ascii_set(" \t\r\n#")

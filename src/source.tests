@@ -17,6 +17,14 @@ test "a problem is underlined in its line" {
     == "a:2:5: wrong\n    is two three\n       ^^^"
 }
 
+test "a stray CR at either end of a line hides nothing, and is allowed" {
+  check_line_ends(0, "a # b\r\r\n\r c\r")
+  expect check_line_ends(0, "a\n\r b\r c") fails Problem {
+    span: Span { line: 2, start: 5, .. },
+    ..,
+  }
+}
+
 test "control characters don't reach the terminal" {
   problem = Problem { span: Span { file: 0, line: 1, start: 0, end: 1 }, message: "\u{1b}" }
   expect not one_file("\u{1b}[2J").describe(problem).contains("\u{1b}")
