@@ -42,6 +42,17 @@ test "type errors are caught wherever they are" {
   ]
 }
 
+test "a set's wrong member is the one that's blamed, even if it's the first" {
+  text = `
+    let bogons: prefix_set = {
+      64500:1,
+      10.0.0.0/8,
+      192.168.0.0/16,
+    }
+    `
+  expect mistakes(text) == ["2 a community can't be part of a prefix_set"]
+}
+
 test "circular calls are caught wherever they are" {
   text = `
     policy main { accept }
