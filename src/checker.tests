@@ -53,6 +53,73 @@ test "a set's wrong member is the one that's blamed, even if it's the first" {
   expect mistakes(text) == ["2 a community can't be part of a prefix_set"]
 }
 
+// Members of each type of set, and every kind of place that needs one, where % is the set.
+const set_types: List<(Text, List<Text>, List<Text>)> = [
+  (
+    "an asn_set",
+    ["AS1", "AS2..AS3", `{{}, AS4}`],
+    [
+      "let s: asn_set = %",
+      `policy p { call p2(%) accept } policy p2(s: asn_set) { accept }`,
+      `policy p { path -= % accept }`,
+      `policy p { if path overlaps % {} accept }`,
+      "let s: pattern = /. %/",
+      "let s: pattern = /!%/",
+    ],
+  ),
+  (
+    "a community_set",
+    ["1:1", `{1:2} + 1:3`, `{{}, 1:4}`],
+    [
+      `policy p { communities = % accept }`,
+      `policy p { communities += % accept }`,
+      `policy p { if % overlaps communities {} accept }`,
+    ],
+  ),
+  (
+    "a prefix_set",
+    ["::/0", "10.0.0.0/8 orlonger", `{{}, ::/1}`],
+    [`let s: prefix_set = {{}, %}`, `policy p { if destination in % {} accept }`],
+  ),
+]
+
+// A position among a type's members, or else 3 for `{}`.
+type MemberChoice = Int where 0 <= it < 4
+type MemberChoices = List<MemberChoice> where 1 <= it.size <= 4
+
+// Each member has a line of its own, from line 2.
+fn set_text(members: [Text]) -> Text { "\{\n{members.join(",\n")}}" }
+
+test "a member of the wrong type is blamed alone, wherever it is" (
+  choices: MemberChoices,
+  spot: u8,
+) {
+  for (noun, members, places) in set_types {
+    var lines: List<Text> = choices.map(choice => members.get(choice) else "\{}")
+    lines.insert(Int(spot) % lines.size, members[0])
+    for (other, strangers, _) in set_types {
+      if other == noun { continue }
+      for at in 0..=lines.size {
+        set = set_text(lines[..at] + [strangers[choices[0] % 3]] + lines[at..])
+        for place in places {
+          found = mistakes(place.replace("%", set))
+          expect found is [only] and only.starts_with("{at + 2} ") and only.ends_with(noun)
+        }
+      }
+    }
+  }
+}
+
+test "nor is a set blamed for a mistake that hides its type" (choices: MemberChoices) {
+  for (_, members, _) in set_types {
+    set = set_text(choices.map(choice => members.get(choice) else "\{}"))
+    for statement in ["if nothing in {set} \{}", "call nothing({set})"] {
+      found = mistakes("policy p \{ {statement} accept }")
+      expect found is [only] and only.ends_with("named `nothing`")
+    }
+  }
+}
+
 test "circular calls are caught wherever they are" {
   text = `
     policy main { accept }
