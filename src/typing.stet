@@ -48,7 +48,8 @@ pub fn Typer.demand(edit self, edit expression: Expression, wanted: Type, what: 
   }
 }
 
-// Returns none after reporting a problem. `hint` only settles what type `{}` has.
+// Returns none after reporting a problem. `hint` only settles what type `{}` has, and which members
+// of a mixed set are blamed.
 pub fn Typer.infer(edit self, edit expression: Expression, hint: Type? = none) -> Type? {
   claim @continues(old self)
   claim if @is_clean() {
@@ -129,7 +130,8 @@ fn Typer.infer_binary(
     }
   }
 
-  left_type = @infer(edit left)
+  // No operator takes any other set on its left.
+  left_type = @infer(edit left, :community_set)
   right_type = @infer(edit right, if left_type == :path { :asn_set } else { left_type })
   (a, b) = (try left_type, try right_type)
   result_type = operator.result_type(a, b)
@@ -156,30 +158,81 @@ fn Typer.infer_gather(
     }
   }
 
-  var whole: Type? = none, is_valid = true
-  for at, edit part in parts {
+  types = if gather is :set {
+    @infer_members(edit parts, hint)
+  } else {
+    @infer_each(edit parts, :asn_set)
+  }
+
+  whole = whole_type(gather, types, hint)
+  var is_valid = true
+  for at, part in parts {
     invariant if @is_clean() {
-      is_valid and (at == 0) == (whole is none) and every done in (old parts)[..at] {
-        any found: Type {
-          has_type(@context, done, found) and gather.result_type(found) == whole
-        }
+      is_valid and every i in 0..at {
+        whole is not none and types[i] is some(found) and gather.result_type(found) == whole
       }
     }
 
-    found = @infer(edit part, if gather is :set { whole else hint } else { :asn_set }) else {
+    found = types[at] else {
       is_valid = false
       continue
     }
 
-    implied = gather.result_type(found)
-    whole = whole else implied
-    if implied is none or implied != whole {
+    if whole is none or gather.result_type(found) != whole {
       @report(part.span, "{found.noun} can't be part of {whole?.noun else gather.noun}")
       is_valid = false
     }
   }
 
   if is_valid { whole } else { none }
+}
+
+// If the parts disagree, those that suit the place are taken to be right, or else the first is.
+fn whole_type(gather: Gather, parts: [Type?], hint: Type?) -> Type? {
+  implied = parts.filter_map(part => gather.result_type(try part))
+  if hint is some(place) and value.set_type(place) is some(needed) and implied.has(needed) {
+    return needed
+  }
+
+  implied.first()
+}
+
+fn Typer.infer_each(edit self, edit parts: List<Expression>, hint: Type) -> List<Type?> {
+  claim @continues(old self) and result.size == parts.size and parts.size == old parts.size
+  claim if @is_clean() { have_types(@context, old parts, result) }
+
+  var types = List<Type?>()
+  for edit part in parts { types.push(@infer(edit part, hint)) }
+  types
+}
+
+// An empty set has no type of its own, so it waits for those of the other members.
+fn Typer.infer_members(edit self, edit members: List<Expression>, hint: Type?) -> List<Type?> {
+  claim @continues(old self) and result.size == members.size and members.size == old members.size
+  claim if @is_clean() { have_types(@context, old members, result) }
+
+  waits = members.map(is_empty_set)
+  var types = List<Type?>()
+  for at, edit member in members {
+    types.push(if waits[at] { none } else { @infer(edit member, hint) })
+  }
+
+  whole = whole_type(:set, types, hint) else hint
+  for at, edit member in members {
+    if waits[at] { types[at] = @infer(edit member, whole) }
+  }
+
+  types
+}
+
+spec fn have_types(context: Context, parts: [Expression], types: [Type?]) -> Bool {
+  parts.size == types.size
+    and every at, part in parts { types[at] is some(found) and has_type(context, part, found) }
+}
+
+fn is_empty_set(expression: Expression) -> Bool {
+  if expression.form is :gather(:set, members) { return members.all(is_empty_set) }
+  expression.form is :empty_set
 }
 
 // The value of an expression whose operands have already been worked out, if they all have.
