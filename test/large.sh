@@ -18,6 +18,16 @@ awk 'BEGIN {
 "$PROGRAM" run policy --routes routes > out
 test "$(grep -c ': r1 wins$' out)" = 25000
 
+# The same routes, against a large set that a subpolicy adds its parameter to.
+awk 'BEGIN {
+  print "let bogons: prefix_set = {"
+  for (i = 0; i < 20000; i++) printf "11.%d.%d.0/24 orlonger,\n", i / 256, i % 256
+  print "} policy main { call filter(10.0.0.0/24) accept }"
+  print "policy filter(own: prefix) { if destination in {bogons, own} { reject } decline }"
+}' > policy
+timeout 30 "$PROGRAM" run policy --routes routes > out
+test "$(grep -c ' wins$' out)" = 49998
+
 # 100,000 routes to one destination.
 awk 'BEGIN { for (i = 0; i < 100000; i++) printf "r%d ::/0 preference %d\n", i, i }' > routes
 "$PROGRAM" run policy --routes routes --brief > out
