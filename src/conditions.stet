@@ -28,7 +28,7 @@ pub fn Scope.evaluate(self, expression: Expression) -> Value {
     :attribute(:destination) => :prefix(@destination)
     :attribute(:preference) => :number(@attributes.preference)
     :attribute(:path) => :path(copy @attributes.path)
-    :attribute(:communities) => :community_set(Frozen.of(copy @attributes.communities))
+    :attribute(:communities) => value.of_communities(copy @attributes.communities)
     :name(name) => {
       at = @parameters.find_where(parameter => parameter.name.text == name)
         else panic("the checker leaves only the names of parameters")

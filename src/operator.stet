@@ -1,8 +1,9 @@
 // What each operator takes and gives. The checker uses `result_type`, and the evaluator `apply`.
 import ./pattern { Pattern }
-import ./route { Asn, Community }
-import ./sets { AsnRange, AsnSet, PrefixRange, PrefixSet }
-import ./value { Type, Value, set_type, type_of }
+import ./route { Asn }
+import ./sets { AsnSet, CommunitySet, PrefixRange, PrefixSet }
+import ./union { Piece, Union }
+import ./value { Type, Value, of_communities, set_type, type_of }
 
 pub table Binary | symbol: Str {
   equal          | "=="
@@ -75,15 +76,16 @@ pub fn Binary.apply(self, left: Value, right: Value) -> Value? {
     (:member, _, _) => :bool(try is_member(left, right))
     (:not_member, _, _) => :bool(not try is_member(left, right))
     (:overlaps, :path(path), :asn_set(set)) => :bool(path.any(asn => set.has(asn)))
-    (:overlaps, :community_set(a), :community_set(b)) => :bool(a.any(each => b.has(each)))
+    (:overlaps, :community_set(a), :community_set(b)) =>
+      :bool(a.pieces.any(left_piece => b.pieces.any(piece => piece.overlaps(left_piece.value))))
     (:matches, :path(path), :pattern(pattern)) => :bool(pattern.matches(path))
     (:plus, :number(a), :number(b)) => :number(a.checked_add(b) else fail Overflow {})
     (:minus, :number(a), :number(b)) => :number(a.checked_sub(b) else fail Overflow {})
-    (:plus, :community_set(_), _) => community_set_of([left, right])
+    (:plus, :community_set(_), _) => :community_set(try union_of([left, right], as_community_set))
     (:minus, :community_set(set), :community(gone)) =>
-      :community_set(Frozen.of(set.filter(each => each != gone)))
+      of_communities(set.whole().members.filter(each => each != gone))
     (:minus, :community_set(set), :community_set(gone)) =>
-      :community_set(Frozen.of(set.filter(each => not gone.has(each))))
+      of_communities(set.whole().members.filter(each => not gone.has(each)))
     (:minus, :path(path), :asn(gone)) => :path(path.filter(asn => asn != gone))
     (:minus, :path(path), :asn_set(gone)) => :path(path.filter(asn => not gone.has(asn)))
     else => none
@@ -98,7 +100,7 @@ fn is_equal(left: Value, right: Value) -> Bool? {
     (:community(a), :community(b)) => a == b
     (:prefix(a), :prefix(b)) => a == b
     (:path(a), :path(b)) => a == b
-    (:community_set(a), :community_set(b)) => a.value == b.value
+    (:community_set(a), :community_set(b)) => a.whole().members == b.whole().members
     else => none
   }
 }
@@ -140,10 +142,26 @@ pub fn Unary.apply(self, operand: Value) -> Value? {
   }
 }
 
-fn as_asn_set(value: Value) -> Frozen<AsnSet>? {
+fn as_asn_set(value: Value) -> Union<AsnSet>? {
   match value {
-    :asn(asn) => Frozen.of(AsnSet.single(asn))
+    :asn(asn) => Union.single(AsnSet.single(asn))
     :asn_set(set) => set
+    else => none
+  }
+}
+
+fn as_community_set(value: Value) -> Union<CommunitySet>? {
+  match value {
+    :community(community) => Union.single(CommunitySet { members: Set.of([community]) })
+    :community_set(set) => set
+    else => none
+  }
+}
+
+fn as_prefix_set(value: Value) -> Union<PrefixSet>? {
+  match value {
+    :prefix(prefix) => Union.single(PrefixSet([PrefixRange.exactly(prefix)]))
+    :prefix_set(set) => set
     else => none
   }
 }
@@ -171,9 +189,9 @@ pub fn Gather.apply(self, parts: [Value]) -> Value? {
   }
 
   match (self, set_type(type_of(parts[0]))) {
-    (:set, some(:asn_set)) => asn_set_of(parts)
-    (:set, some(:community_set)) => community_set_of(parts)
-    (:set, some(:prefix_set)) => prefix_set_of(parts)
+    (:set, some(:asn_set)) => :asn_set(try union_of(parts, as_asn_set))
+    (:set, some(:community_set)) => :community_set(try union_of(parts, as_community_set))
+    (:set, some(:prefix_set)) => :prefix_set(try union_of(parts, as_prefix_set))
     (:set, _) => none
     (:path, _) => path_of(parts)
     (:sequence, _) => :pattern(Frozen.of(Pattern.sequence(try patterns_of(parts))))
@@ -181,36 +199,10 @@ pub fn Gather.apply(self, parts: [Value]) -> Value? {
   }
 }
 
-fn asn_set_of(parts: [Value]) -> Value? {
-  var ranges = List<AsnRange>()
-  for part in parts { ranges.extend((try as_asn_set(part)).ranges) }
-  :asn_set(Frozen.of(AsnSet(ranges)))
-}
-
-fn community_set_of(parts: [Value]) -> Value? {
-  var all = Set<Community>()
-  for part in parts {
-    match part {
-      :community(community) => all.add(community)
-      :community_set(set) => all.add_all(set.value)
-      else => return none
-    }
-  }
-
-  :community_set(Frozen.of(all))
-}
-
-fn prefix_set_of(parts: [Value]) -> Value? {
-  var ranges = List<PrefixRange>()
-  for part in parts {
-    match part {
-      :prefix(prefix) => ranges.push(PrefixRange.exactly(prefix))
-      :prefix_set(set) => ranges.append(set.ranges())
-      else => return none
-    }
-  }
-
-  :prefix_set(Frozen.of(PrefixSet(ranges)))
+fn union_of<P: Piece>(parts: [Value], as_set: fn(Value) -> Union<P>?) -> Union<P>? {
+  var all = List<Union<P>>()
+  for part in parts { all.push(try as_set(part)) }
+  Union.of(all)
 }
 
 fn path_of(parts: [Value]) -> Value? {

@@ -1,5 +1,5 @@
 fn tags(lows: [u16]) -> Value {
-  :community_set(Frozen.of(Set.of(lows.map(low => Community { high: 1, low }))))
+  of_communities(Set.of(lows.map(low => route.Community { high: 1, low })))
 }
 
 fn shown(value: Value?) -> Text? { (try value).text() }

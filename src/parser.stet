@@ -11,6 +11,7 @@ import ./syntax {
   Assignment, Attribute, Branch, Call, Connective, Constant, Declarations, Expression, Form,
   Handler, Name, Parameter, Policy, Statement, Verdict,
 }
+import ./union { Union }
 import ./value { Type, Value }
 
 // The later stages recurse over the tree, so it has to fit on the stack.

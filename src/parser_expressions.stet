@@ -129,7 +129,7 @@ fn Parser.asn_range(edit self, start: Span, first: u32) -> Value {
     fail Problem { span: @since(start), message: "this range runs backward" }
   }
 
-  :asn_set(Frozen.of(AsnSet([AsnRange { first, last }])))
+  :asn_set(Union.single(AsnSet([AsnRange { first, last }])))
 }
 
 fn Parser.prefix_range(edit self, start: Span, block: addr.Net) -> Value {
@@ -146,7 +146,7 @@ fn Parser.prefix_range(edit self, start: Span, block: addr.Net) -> Value {
     fail Problem { span: @since(start), message }
   }
 
-  :prefix_set(Frozen.of(PrefixSet([PrefixRange { block, shortest, longest }])))
+  :prefix_set(Union.single(PrefixSet([PrefixRange { block, shortest, longest }])))
 }
 
 // Parses the options of a pattern or a group, and the token that closes it.

@@ -4,16 +4,17 @@
 // at once, so a match takes time in proportion to the pattern's size times the path's length.
 import ./route { Asn }
 import ./sets { AsnSet }
+import ./union { Union }
 
 // Distances are relative, so that patterns can be joined as they are. A fork goes on both to the
 // next step and to the one at its distance.
-type Step = one_of(Frozen<AsnSet>) | none_of(Frozen<AsnSet>) | fork(Int) | jump(Int)
+type Step = one_of(Union<AsnSet>) | none_of(Union<AsnSet>) | fork(Int) | jump(Int)
 
 pub type Pattern { steps: List<Step> }
 
-pub fn Pattern.one_of(take set: Frozen<AsnSet>) -> Pattern { Pattern { steps: [:one_of(set)] } }
-pub fn Pattern.none_of(take set: Frozen<AsnSet>) -> Pattern { Pattern { steps: [:none_of(set)] } }
-pub fn Pattern.any_one() -> Pattern { Pattern.none_of(Frozen.of(AsnSet([]))) }
+pub fn Pattern.one_of(take set: Union<AsnSet>) -> Pattern { Pattern { steps: [:one_of(set)] } }
+pub fn Pattern.none_of(take set: Union<AsnSet>) -> Pattern { Pattern { steps: [:none_of(set)] } }
+pub fn Pattern.any_one() -> Pattern { Pattern.none_of(Union.single(AsnSet([]))) }
 
 pub fn Pattern.sequence(parts: [Pattern]) -> Pattern {
   Pattern { steps: parts.flat_map(part => part.steps) }
@@ -72,10 +73,11 @@ fn Pattern.reach(self, take pending: List<Int>) -> List<Bool> {
   while pending.pop() is some(at) {
     if reached[at] { continue }
     reached[at] = true
-    match @steps.get(at) {
-      some(:fork(distance)) => pending.extend([at + 1, at + distance])
-      some(:jump(distance)) => pending.push(at + distance)
-      some(:one_of(_) | :none_of(_)) | none => {}
+    step = @steps.get(at) else continue
+    match step {
+      :fork(distance) => pending.extend([at + 1, at + distance])
+      :jump(distance) => pending.push(at + distance)
+      :one_of(_) | :none_of(_) => {}
     }
   }
 

@@ -13,8 +13,8 @@ type Shape =
 
 fn build(shape: Shape) -> Pattern {
   match shape {
-    :one(hop) => Pattern.one_of(Frozen.of(AsnSet.single(hop)))
-    :other_than(hop) => Pattern.none_of(Frozen.of(AsnSet.single(hop)))
+    :one(hop) => Pattern.one_of(Union.single(AsnSet.single(hop)))
+    :other_than(hop) => Pattern.none_of(Union.single(AsnSet.single(hop)))
     :any_one => Pattern.any_one()
     :empty => Pattern.sequence([])
     :then(a, b) => Pattern.sequence([build(a), build(b)])

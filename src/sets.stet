@@ -1,6 +1,8 @@
-// Sets of AS numbers and of prefixes. Both are written as ranges, and can be far too large to list.
+// The pieces that a policy's sets are made of. Those of AS numbers and of prefixes are written as
+// ranges, and can be far too large to list.
 import addr
-import ./route { Asn }
+import ./route { Asn, Community }
+import ./union { Piece }
 
 pub data AsnRange { first: Asn, last: Asn } where first <= last
 
@@ -22,9 +24,13 @@ pub fn AsnSet.new(ranges: [AsnRange]) -> AsnSet {
 
 pub fn AsnSet.single(asn: Asn) -> AsnSet { AsnSet([AsnRange { first: asn, last: asn }]) }
 
-pub fn AsnSet.has(self, asn: Asn) -> Bool {
-  at = @ranges.partition_point(range => range.last < asn)
-  @ranges.get(at) is some(range) and range.first <= asn
+pub AsnSet is Piece {
+  fn has(self, asn: Asn) -> Bool {
+    at = @ranges.partition_point(range => range.last < asn)
+    @ranges.get(at) is some(range) and range.first <= asn
+  }
+
+  fn merge(pieces: [Frozen<AsnSet>]) -> AsnSet { AsnSet(pieces.flat_map(piece => piece.ranges)) }
 }
 
 // The prefixes inside `block` whose lengths are from `shortest` to `longest`.
@@ -57,9 +63,33 @@ pub fn PrefixSet.ranges(self) -> List<PrefixRange> {
   @by_block.all.values().flat_map(ranges => ranges)
 }
 
-pub fn PrefixSet.has(self, prefix: addr.Net) -> Bool {
-  @by_block.supernets(prefix).any(block => {
-    ranges = @by_block.get(block) else panic("supernets only returns blocks in the table")
-    ranges.any(range => range.shortest <= prefix.prefix_length <= range.longest)
-  })
+pub PrefixSet is Piece {
+  fn has(self, prefix: addr.Net) -> Bool {
+    @by_block.supernets(prefix).any(block => {
+      ranges = @by_block.get(block) else panic("supernets only returns blocks in the table")
+      ranges.any(range => range.shortest <= prefix.prefix_length <= range.longest)
+    })
+  }
+
+  fn merge(pieces: [Frozen<PrefixSet>]) -> PrefixSet {
+    PrefixSet(pieces.flat_map(piece => piece.ranges()))
+  }
+}
+
+pub data CommunitySet { members: Set<Community> }
+
+pub CommunitySet is Piece {
+  fn has(self, community: Community) -> Bool { @members.has(community) }
+
+  fn merge(pieces: [Frozen<CommunitySet>]) -> CommunitySet {
+    var members = Set<Community>()
+    for piece in pieces { members.add_all(piece.members) }
+    CommunitySet { members }
+  }
+}
+
+// This goes through the smaller of the two.
+pub fn CommunitySet.overlaps(self, other: CommunitySet) -> Bool {
+  if other.members.size < @members.size { return other.overlaps(self) }
+  @members.any(each => other.members.has(each))
 }

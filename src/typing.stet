@@ -85,8 +85,22 @@ pub fn Typer.infer(edit self, edit expression: Expression, hint: Type? = none) -
     return none
   }
 
-  if known is some(constant) { expression.form = :literal(constant) }
+  if known is some(constant) {
+    expression.form = :literal(constant.merged())
+  } else if edit expression.form is :gather(:set, members) {
+    merge_literals(span, edit members)
+  }
+
   found
+}
+
+// Makes one member of all those that are known, in a set whose others aren't.
+fn merge_literals(span: Span, edit members: List<Expression>) {
+  known = members.filter_map(literal)
+  if known.is_empty() { return }
+  set = Gather.set.apply(known) else panic("the members have been found to agree")
+  members.retain(member => member.form is not :literal(_))
+  members.push(Expression { span, height: 1, form: :literal(set.merged()) })
 }
 
 fn Typer.infer_name(edit self, span: Span, name: Str) -> Type? {

@@ -2,7 +2,8 @@
 import addr
 import ./pattern { Pattern }
 import ./route { Asn, Community }
-import ./sets { AsnSet, PrefixSet }
+import ./sets { AsnSet, CommunitySet, PrefixSet }
+import ./union { Union }
 
 // A type is written by its name. `noun` is for messages.
 pub table Type  | noun: Str {
@@ -27,9 +28,9 @@ pub type Value =
   | prefix(addr.Net)
   | path(List<Asn>)
   | pattern(Frozen<Pattern>)
-  | asn_set(Frozen<AsnSet>)
-  | community_set(Frozen<Set<Community>>)
-  | prefix_set(Frozen<PrefixSet>)
+  | asn_set(Union<AsnSet>)
+  | community_set(Union<CommunitySet>)
+  | prefix_set(Union<PrefixSet>)
 
 pub fn type_of(value: Value) -> Type {
   match value {
@@ -56,10 +57,24 @@ pub table set_type(member: Type) -> Type? {
 
 pub fn empty_set(set: Type) -> Value? {
   match set {
-    :asn_set => :asn_set(Frozen.of(AsnSet([])))
-    :community_set => :community_set(Frozen.of(Set()))
-    :prefix_set => :prefix_set(Frozen.of(PrefixSet([])))
+    :asn_set => :asn_set(Union.single(AsnSet([])))
+    :community_set => of_communities(Set())
+    :prefix_set => :prefix_set(Union.single(PrefixSet([])))
     else => none
+  }
+}
+
+pub fn of_communities(take members: Set<Community>) -> Value {
+  :community_set(Union.single(CommunitySet { members }))
+}
+
+// The same value, with a set in one piece.
+pub fn Value.merged(take self) -> Value {
+  match self {
+    :asn_set(set) => :asn_set(set.merged())
+    :community_set(set) => :community_set(set.merged())
+    :prefix_set(set) => :prefix_set(set.merged())
+    else => self
   }
 }
 
@@ -72,7 +87,7 @@ pub fn Value.text(self) -> Text? {
     :community(community) => community.text()
     :prefix(prefix) => "{prefix}"
     :path(path) => route.path_text(path)
-    :community_set(set) => route.communities_text(set.value)
+    :community_set(set) => route.communities_text(set.whole().members)
     :pattern(_) | :asn_set(_) | :prefix_set(_) => none
   }
 }
