@@ -233,15 +233,26 @@ fn Typer.infer_members(edit self, edit members: List<Expression>, hint: Type?) -
 
   whole = whole_type(:set, types, hint) else hint
   for at, edit member in members {
+    invariant types.size == members.size and every i in 0..members.size {
+      if waits[i] and i >= at {
+        identical(members[i], (old members)[i])
+      } else {
+        if @is_clean() { is_type_of(@context, (old members)[i], types[i]) }
+      }
+    }
+
     if waits[at] { types[at] = @infer(edit member, whole) }
   }
 
   types
 }
 
+spec fn is_type_of(context: Context, part: Expression, answer: Type?) -> Bool {
+  answer is some(found) and has_type(context, part, found)
+}
+
 spec fn have_types(context: Context, parts: [Expression], types: [Type?]) -> Bool {
-  parts.size == types.size
-    and every at, part in parts { types[at] is some(found) and has_type(context, part, found) }
+  parts.size == types.size and every at, part in parts { is_type_of(context, part, types[at]) }
 }
 
 fn is_empty_set(expression: Expression) -> Bool {
