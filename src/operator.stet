@@ -66,6 +66,13 @@ pub fn Binary.apply(self, left: Value, right: Value) -> Value? {
     result is some(value) and type_of(value) == expected
   }
 
+  // Only a sum or a difference that really doesn't fit fails.
+  claim fails == match (self, left, right) {
+    (:plus, :number(a), :number(b)) => not Int.min_value() <= a + b <= Int.max_value()
+    (:minus, :number(a), :number(b)) => not Int.min_value() <= a - b <= Int.max_value()
+    else => false
+  }
+
   match (self, left, right) {
     (:equal, _, _) => :bool(try is_equal(left, right))
     (:not_equal, _, _) => :bool(not try is_equal(left, right))
