@@ -7,7 +7,13 @@
 - **Does a reject roll anything back?** The spec only says that a decline does. So a caller that
   carries on after `on reject` sees the subpolicy's changes.
 - **What if a preference leaves its range?** It's neither wrapped nor clamped. That route's
-  evaluation fails, and its destination gets no winner, since the route might have won.
+  evaluation fails, and its destination gets no winner, since the route might have won. That's so even
+  in a subpolicy that would have gone on to decline, and so undone the change. The alternative is to
+  check the range only when the outermost policy accepts.
+- **Should the work for one route be limited?** It isn't, since any limit could refuse a real policy.
+  So 22 policies that each call the next twice take 1.8 GB, and each further one doubles that. Patterns
+  that each use the last twice, and a repeated `prepend path`, double in the same way. The alternative
+  is to fail a route after some number of steps, and to limit the size of a pattern and of a path.
 
 ## Rules that must always hold
 1. A subpolicy that declines leaves no mark. I get back the route that I passed in, even if deeper
@@ -31,6 +37,8 @@
   false, and any call may decline. Statements after a verdict are allowed, and are checked.
 - Only the first syntax error in each policy file is reported, and types are checked once there are
   none. All the other mistakes in the policies are reported together, before the routes are read.
+- In a set of mixed types, the members that are blamed are those that don't suit the place where it's
+  used. If none suits it, the set's type is that of its first member other than `{}`.
 - A parameter can't have a constant's name. Policies have names of their own.
 - Numbers have 64 bits. An overflow in a constant part of an expression is a mistake in the policy,
   wherever it is. Any other fails just the route that reaches it.

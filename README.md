@@ -27,6 +27,7 @@ otherwise `main`, and can't have parameters.
 | 2 | The command line is wrong, or a file can't be read. |
 | 3 | A route's evaluation failed, as when its preference went below 0. Its destination has no winner. |
 | 4 | The output couldn't be written. |
+| 141 | What was reading the output stopped early, as `head` does. |
 
 ## Routes
 
@@ -122,7 +123,9 @@ A pattern has to match the **whole** path, and works on whole AS numbers.
 | `X*`, `X+`, `X?` | X any number of times, at least once, and at most once. |
 | `X Y`, `X \| Y`, `(X)` | X and then Y, either of them, and a group. |
 
-So `/AS1 .*/` was learned from AS1, `/.* AS1/` began there, and `//` is the empty path.
+So `/AS1 .*/` was learned from AS1, `/.* AS1/` began there, and `//` is the empty path. `..` always
+makes a range, even with spaces around it, so any two ASes are written `. .`. A long list of ASes is
+much quicker as a set than with `|`.
 
 ## What's proved and what's tested
 
@@ -171,10 +174,12 @@ don't say that valid policies pass, or that working out their constant parts kee
   with a plain model's, on random policies in two files and routes to several destinations. Those have
   constants and parameters of every type, sets, patterns, `else if`, handlers and routes that fail.
   That also tests that valid policies pass, and the operators' answers.
-- That a mistake is reported at its own line, by putting one into any block of a random policy.
+- That a mistake is reported at its own line, by putting one into any block of a random policy, and
+  at any position in a set.
 - That a constant can't be defined by itself, that constants and parameters can't share a name, that
   every way through a policy needs a verdict, and that what the checker passes can't crash.
-- Reading policy files and routes.
+- Reading policy files and routes, with each kind of line ending.
+- That looking a route up in a large set is quick, even if the set includes a parameter.
 
 ### Checked at run time
 
