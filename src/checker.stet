@@ -128,8 +128,6 @@ fn Checker.check_policies(edit self, edit policies: List<Policy>) {
   }
 
   for policy in policies {
-    invariant @knows_signatures()
-
     if @signatures.has(policy.name.text) {
       @typer.report(policy.name.span, "there's already a policy named `{policy.name.text}`")
     } else {
