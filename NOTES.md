@@ -1,19 +1,7 @@
 # Notes
 
 ## Open questions about the spec
-- **Does a subpolicy's accept end the evaluation?** The spec has a policy decline after a deeper one
-  accepted, so not always. Here accept and reject end the caller too, unless the call has an
-  `on accept` or `on reject` handler.
-- **Does a reject roll anything back?** The spec only says that a decline does. So a caller that
-  carries on after `on reject` sees the subpolicy's changes.
-- **What if a preference leaves its range?** It's neither wrapped nor clamped. That route's
-  evaluation fails, and its destination gets no winner, since the route might have won. That's so even
-  in a subpolicy that would have gone on to decline, and so undone the change. The alternative is to
-  check the range only when the outermost policy accepts.
-- **Should the work for one route be limited?** It isn't, since any limit could refuse a real policy.
-  So 22 policies that each call the next twice take 1.8 GB, and each further one doubles that. Patterns
-  that each use the last twice, and a repeated `prepend path`, double in the same way. The alternative
-  is to fail a route after some number of steps, and to limit the size of a pattern and of a path.
+None.
 
 ## Rules that must always hold
 1. A subpolicy that declines leaves no mark. I get back the route that I passed in, even if deeper
@@ -27,8 +15,16 @@
 5. If my policies have a type error or a circular call anywhere, even in a branch that never runs,
    I'm told before any route is evaluated.
 6. Every source line that's cited is the line that did it.
+7. In a comparison, a destination is unchanged exactly when no route to it fails, both sides accept
+   the same routes, and any winner is the same and ends the same. Each is counted once.
+8. All that I'm told about a side is what `run` finds with that side's files alone.
+9. If either side has a mistake anywhere, no route is evaluated.
 
 ## Other rules
+- A reject rolls nothing back, so a caller that carries on after `on reject` sees the subpolicy's
+  changes.
+- A preference that leaves its range is neither wrapped nor clamped. It fails the route at once, even
+  in a subpolicy that would then decline.
 - A change counts as kept unless a decline undid it, even if a later change overwrites it or the route
   is rejected. If the evaluation fails, such a change is shown as unsettled.
 - A discarded change names the first decline that undid it.
@@ -48,3 +44,9 @@
 - Quoted source is cut off after about 100 bytes.
 - Files are UTF-8, and may have a byte-order mark. Lines end with LF or CR LF. Any other line break
   within a line, such as a lone CR, is a mistake, even in a comment.
+- In a comparison, a side's files are the plain ones and then its own. The plain ones and the routes
+  are read only once.
+- Both sides' mistakes are reported together, under headings that say which side has them. One that
+  both have is reported and counted once.
+- A side that lacks the outermost policy is named, but only once neither side has a mistake.
+- Comparing a full table of 900,000 routes costs about two brief runs at most.

@@ -75,6 +75,10 @@ begins a comment, and line breaks mean nothing.
 **A decline rolls back** every change since its policy was called, including those of deeper policies
 that accepted. If the outermost policy declines, the route isn't accepted.
 
+**The work for one route has no limit,** so take care with policies that you didn't write. 22 policies
+that each call the next twice take 1.8 GB, and each further one doubles that. Patterns that each use
+the last twice, and a repeated `prepend path`, double in the same way.
+
 ### Types
 
 | Type | Values |
