@@ -39,10 +39,14 @@ pub fn by_destination(take routes: List<Route>) -> Map<addr.Net, List<Route>> {
   groups
 }
 
+pub fn Candidate.is_accepted(self) -> Bool {
+  @evaluation.outcome is :ended(ending) and ending.verdict is :accept
+}
+
 pub fn Candidate.entry(self) -> Entry {
   attributes = @evaluation.journal.current
   Entry {
-    is_accepted: @evaluation.outcome is :ended(ending) and ending.verdict is :accept,
+    is_accepted: @is_accepted(),
     preference: attributes.preference,
     path_length: attributes.path.size,
     name: @route.name,
