@@ -1,18 +1,10 @@
-import ./checker
+import ./fixtures { version }
 import ./route_file
-import ./source { File }
 
 const routes_text = `
   a ::/0 preference 20 path 1 communities 1:1 1:2
   b ::/0 preference 10 path 2
   `
-
-// The policy runs these statements, and then accepts.
-fn version(statements: Str) -> Version {
-  sources = Sources { files: [File { name: "p", text: "policy main \{ {statements} accept }" }] }
-  program = checker.compile(sources.files)
-  Version { sources, program, policy: program.policies.get("main") else panic("no main") }
-}
 
 fn kind_of(before: Str, after: Str) -> Kind {
   Comparison(version(before), version(after), route_file.parse(0, routes_text)).kind()

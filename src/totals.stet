@@ -1,0 +1,36 @@
+// Counts a comparison's destinations by their kind, and the moves by their old and new winners.
+import ./comparison { Comparison, Kind }
+
+pub type Totals {
+  by_kind: Map<Kind, Int> = Map(),
+  pub readonly moves: Map<(Text, Text), Int> = Map(),
+}
+
+pub fn Totals.new() -> Totals { Totals {} }
+
+pub fn Totals.count(self, kind: Kind) -> Int { @by_kind.get(kind) else 0 }
+
+pub fn Totals.total(self) -> Int { Kind.all.sum(kind => @count(kind)) }
+
+pub fn Totals.add(edit self, compared: Comparison) {
+  kind = compared.kind()
+  @by_kind.increment(kind)
+  if kind is :moved {
+    @moves.increment((winner(compared.before), winner(compared.after)))
+  }
+}
+
+fn winner(side: comparison.Side) -> Text {
+  :won(choice) = side.outcome else panic("a move has a winner on both sides")
+  side.candidates[choice.winner].route.name
+}
+
+pub fn Totals.text(self) -> Text {
+  counts = Kind.all.map(kind => "{kind.name} {@count(kind)}")
+  var text = "total {@total()}, {counts.join(", ")}\n"
+  for move in @moves.entry_list().sorted_by(move => (-move.value, move.key)) {
+    text.add("moved from {move.key.0} to {move.key.1}: {move.value}\n")
+  }
+
+  text
+}
