@@ -53,7 +53,7 @@ fn why(sources: Sources, candidates: [Candidate], choice: Choice) -> Text {
   text
 }
 
-fn comparison(winner: Entry, loser: Entry, criterion: Criterion) -> Text {
+pub fn comparison(winner: Entry, loser: Entry, criterion: Criterion) -> Text {
   match criterion {
     :preference => "preference: {winner.preference} is higher than {loser.preference}"
     :path_length => "path length: {winner.path_length} is shorter than {loser.path_length}"

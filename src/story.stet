@@ -82,7 +82,7 @@ fn change_text(sources: Sources, evaluation: Evaluation, change: Change) -> Text
   }
 }
 
-fn rewrite_text(rewrite: Rewrite) -> Text {
+pub fn rewrite_text(rewrite: Rewrite) -> Text {
   match rewrite {
     :preference(preference) => "{preference}"
     :path(path) => route.path_text(path)

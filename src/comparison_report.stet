@@ -1,0 +1,95 @@
+// Explains how one destination differs between the two sides of a comparison.
+import addr
+import ./comparison { Comparison, Side }
+import ./decision { Candidate }
+import ./journal { Rewrite }
+import ./report
+import ./source { Sources }
+import ./story
+import ./syntax { Attribute }
+
+// A span only means something among the files that it came from, and each side has its own.
+pub data Files { before: read Sources, after: read Sources, routes: read Sources }
+
+pub fn explain(files: Files, destination: addr.Net, compared: Comparison) -> Text {
+  var text = "{destination}: {compared.kind().name}\n"
+  text.add("  before: {summary(compared.before)}\n  after: {summary(compared.after)}\n")
+  for at, was in compared.before.candidates {
+    text.add(route_lines(files, was, compared.after.candidates[at]))
+  }
+
+  text + "\n"
+}
+
+fn summary(side: Side) -> Text {
+  choice = match side.outcome {
+    :won(found) => found
+    :none_accepted => return "no route was accepted"
+    :unknown => return "no winner can be named"
+  }
+
+  winner = side.candidates[choice.winner].entry()
+  margin = choice.margin else return "{winner.name} wins alone"
+  rival = side.candidates[margin.runner_up].entry()
+  "{winner.name} wins over {rival.name} by {report.comparison(winner, rival, margin.criterion)}"
+}
+
+fn route_lines(files: Files, was: Candidate, now: Candidate) -> Text {
+  name = was.route.name
+  if not have_one_verdict(was, now) {
+    return "  {name} verdict: {verdict(files.before, was)}, now {verdict(files.after, now)}\n"
+  }
+
+  if not was.is_accepted() { return "" }
+  var text = ""
+  for attribute in [Attribute.preference, Attribute.path, Attribute.communities] {
+    (before, after) = (final(was, attribute), final(now, attribute))
+    if before == after { continue }
+    text.add("  {name} {attribute.name}: {story.rewrite_text(before)}")
+    text.add(" ({causes(files.before, files.routes, was, attribute)})")
+    text.add(", now {story.rewrite_text(after)}")
+    text.add(" ({causes(files.after, files.routes, now, attribute)})\n")
+  }
+
+  text
+}
+
+// A failure isn't a verdict, so a route that fails on both sides has none.
+fn have_one_verdict(was: Candidate, now: Candidate) -> Bool {
+  was.evaluation.outcome is :ended(before)
+    and now.evaluation.outcome is :ended(after)
+    and before.verdict == after.verdict
+}
+
+fn verdict(policies: Sources, candidate: Candidate) -> Text {
+  match candidate.evaluation.outcome {
+    :ended(ending) => "{ending.verdict.past} ({policies.cite(ending.span)})"
+    :failed(problem) => "failed ({policies.cite(problem.span)})"
+  }
+}
+
+fn final(candidate: Candidate, attribute: Attribute) -> Rewrite {
+  attributes = candidate.evaluation.journal.current
+  match attribute {
+    :preference => :preference(attributes.preference)
+    :path => :path(attributes.path)
+    :communities => :communities(attributes.communities)
+    :destination => panic("a policy can't rewrite the destination")
+  }
+}
+
+// Cites each kept change to the attribute, or the route's own line if there's none.
+fn causes(policies: Sources, routes: Sources, candidate: Candidate, attribute: Attribute) -> Text {
+  places = candidate.evaluation.journal.changes.filter_map(change => {
+    if change.undone_by is not none or target(change.after) != attribute { return none }
+    policies.cite(change.span)
+  })
+
+  if places.is_empty() { routes.cite(candidate.route.span) } else { places.join(", ") }
+}
+
+table target(rewrite: Rewrite) -> Attribute {
+  :preference(_)  => :preference
+  :path(_)        => :path
+  :communities(_) => :communities
+}
