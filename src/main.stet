@@ -1,11 +1,14 @@
 // routepick check FILE...
 // routepick run FILE... --routes FILE [--policy NAME] [--brief]
+// routepick compare [FILE...] --before FILE --after FILE --routes FILE [--policy NAME] [--brief]
 //
 // Only this module reads files or prints.
 import cli
 import io
 import system
 import ./checker { Program }
+import ./comparison { Comparison, Version }
+import ./comparison_report
 import ./decision { Candidate }
 import ./evaluator
 import ./report
@@ -13,17 +16,28 @@ import ./route { Route }
 import ./route_file
 import ./source { File, Problems, Sources }
 import ./syntax { Policy }
+import ./totals { Totals }
 
 // Tries routing policies on candidate routes, and explains which route wins.
 type Command =
   | check(file: PolicyFiles)     // look for mistakes in policy files
   | run(file: PolicyFiles, Run)  // check them, run them on routes, and explain each winner
+  // show what a change does, where each FILE is on both sides
+  | compare(file: List<cli.File>, Compare)
 
 data Run {
   routes: cli.File,       // the candidate routes
   policy: Text = "main",  // the outermost policy
   brief: Bool,            // leave out each route's steps
 }
+
+data Compare {
+  before: List<cli.File>,  // a policy file from before the change (required)
+  after: List<cli.File>,   // a policy file from after the change (required)
+  routes: cli.File,        // the candidate routes
+  policy: Text = "main",   // the outermost policy on both sides
+  brief: Bool,             // print only the totals
+} where before.size > 0, "--before is needed", after.size > 0, "--after is needed"
 
 type PolicyFiles = List<cli.File> where it.size > 0
 
@@ -32,6 +46,17 @@ Command is cli.Cli
 Run is cli.Cli {
   routes as "-r --routes FILE", policy as "-p --policy NAME", brief as "-b --brief"
 }
+
+Compare is cli.Cli {
+  before as "--before FILE",
+  after as "--after FILE",
+  routes as "-r --routes FILE",
+  policy as "-p --policy NAME",
+  brief as "-b --brief"
+}
+
+// A comparison exits with this if it finds a change, and no route fails.
+const changed_exit_code: u8 = 5
 
 table Failure  | exit_code: u8 {
   mistakes     | 1
@@ -42,12 +67,16 @@ table Failure  | exit_code: u8 {
 
 data Stop { failure: Failure, message: Text }
 
+// What's wrong with the policies on each side of a comparison.
+data Mistakes { before: List<Text> = [], after: List<Text> = [] }
+
 fn read(file: cli.File) -> File {
   text = io.read_text(file.path()) catch e { fail Stop { failure: :cannot_start, message: "{e}" } }
   File { name: file.text(), text }
 }
 
-fn perform(command: Command, edit sources: Sources) {
+// Without `run`, it only checks the files.
+fn perform(files: [cli.File], run: Run?, edit sources: Sources) {
   // No route is evaluated unless the policies have passed the checker.
   claim before evaluator.evaluate(_, _, _) { checker.compile returned _ }
 
@@ -57,10 +86,9 @@ fn perform(command: Command, edit sources: Sources) {
     last route_file.parse returned parsed and identical(given, parsed)
   }
 
-  (:check(files) | :run(files, _)) = command
   sources.files = files.map(read)
   program = checker.compile(sources.files)
-  :run(_, options) = command else return print(add => add("No mistakes were found.\n"))
+  options = run else return print(add => add("No mistakes were found.\n"))
 
   policy = outermost(program, options.policy)
   sources.files.push(read(options.routes))
@@ -124,10 +152,75 @@ fn explain_all(
     }
   })
 
-  if undecided > 0 {
-    message = "evaluation failed for {undecided.with_noun("destination", "destinations")}"
-    fail Stop { failure: :route_failed, message }
+  if undecided > 0 { fail failed_for(undecided) }
+}
+
+fn failed_for(undecided: Int) -> Stop {
+  message = "evaluation failed for {undecided.with_noun("destination", "destinations")}"
+  Stop { failure: :route_failed, message }
+}
+
+// Returns the exit code. Each side has its own sources, so `listed` gets just the routes file.
+fn compare(common: [cli.File], options: Compare, edit listed: Sources) -> u8 {
+  both = common.map(read)
+  (before, after) = compile_both(
+    Sources { files: both + options.before.map(read) },
+    Sources { files: both + options.after.map(read) },
+    options.policy,
+  )
+
+  listed.files = [read(options.routes)]
+  routes = route_file.parse(0, listed.files[0].text)
+  found = compare_all(listed, before, after, routes, options.brief)
+  if found.count(:unknown) > 0 { fail failed_for(found.count(:unknown)) }
+  if found.count(:unchanged) == found.total() { 0 } else { changed_exit_code }
+}
+
+fn compile_both(take before: Sources, take after: Sources, name: Str) -> (Version, Version) {
+  var found = Mistakes {}
+  was = compile_side(before, edit found.before)
+  now = compile_side(after, edit found.after)
+  (some(old_program), some(new_program)) = (was, now) else fail found
+  (version("before", before, old_program, name), version("after", after, new_program, name))
+}
+
+// Returns none if the files have mistakes, and describes those.
+fn compile_side(sources: Sources, edit described: List<Text>) -> Program? {
+  checker.compile(sources.files) catch problems {
+    described = problems.all.map(problem => sources.describe(problem))
+    return none
   }
+}
+
+fn version(side: Str, take sources: Sources, take program: Program, name: Str) -> Version {
+  policy = outermost(program, name) catch e { fail Stop { ..e, message: "{side}: {e.message}" } }
+  Version { sources, program, policy }
+}
+
+// Like `explain_all`, it holds only one destination's traces at a time.
+fn compare_all(
+  listed: Sources,
+  before: Version,
+  after: Version,
+  take routes: List<Route>,
+  is_brief: Bool,
+) -> Totals {
+  files = comparison_report.Files { before: before.sources, after: after.sources, routes: listed }
+  groups = decision.by_destination(routes)
+  var found = Totals()
+  print(add => {
+    for destination, group in groups {
+      compared = Comparison(before, after, group)
+      found.add(compared)
+      if not is_brief and compared.kind() is not :unchanged {
+        add(comparison_report.explain(files, destination, compared))
+      }
+    }
+
+    add(found.text())
+  })
+
+  found
 }
 
 fn print(fill: fn(fn([u8]) fails io.Error) fails io.Error) {
@@ -140,18 +233,44 @@ fn stop(failure: Failure, message: Str) -> u8 {
   io.report(failure.exit_code, "routepick: {system.unquoted_line(message)}")
 }
 
+fn refuse(count: Int) -> u8 {
+  stop(:mistakes, "{count.with_noun("mistake", "mistakes")}, so no route was evaluated")
+}
+
+// A mistake in a file that the sides share may be on one of them or on both, so each is put under a
+// heading. Returns how many there are.
+fn Mistakes.print(self) -> Int {
+  (before, after) = (Set.of(@before), Set.of(@after))
+  var count = 0
+  for (heading, found) in [
+    ("before and after:", @before.filter(each => after.has(each))),
+    ("before:", @before.filter(each => not after.has(each))),
+    ("after:", @after.filter(each => not before.has(each))),
+  ] {
+    if not found.is_empty() { io.print_error(heading) }
+    for each in found { io.print_error(each) }
+    count += found.size
+  }
+
+  count
+}
+
 fn main() -> u8 {
   command = cli.read<Command>("routepick") catch e { return cli.report(e) }
   var sources = Sources { files: [] }
-  perform(command, edit sources) catch e {
+  {
+    match command {
+      :check(files) => perform(files, none, edit sources)
+      :run(files, options) => perform(files, options, edit sources)
+      :compare(files, options) => return compare(files, options, edit sources)
+    }
+  } catch e {
     return match e {
       Stop(found) => stop(found.failure, found.message)
+      Mistakes(found) => refuse(found.print())
       Problems(problems) => {
         for problem in problems.all { io.print_error(sources.describe(problem)) }
-        stop(
-          :mistakes,
-          "{problems.all.size.with_noun("mistake", "mistakes")}, so no route was evaluated",
-        )
+        refuse(problems.all.size)
       }
     }
   }

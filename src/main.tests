@@ -180,3 +180,104 @@ test "so it is in five hundred fixed cases" with scenarios {
   set_time_limit(120s)
   scenarios.run(main, autostart: false, () => for seed in 0..500 { expect_refusal(u64(seed)) })
 }
+
+const accepting = `policy main { accept }`
+
+// Runs a command on a machine that has just these files.
+fn result_of(command: Str, files: [(Str, Str)]) -> CommandResult {
+  var done = CommandResult {}
+  scenarios.run(main, autostart: false, files: files.map(x => (x.0, x.1.bytes)), () => {
+    done = run_command(command)
+  })
+
+  done
+}
+
+test "a comparison explains what changed, and then counts it" with scenarios {
+  files: List<(Str, Str)> = [
+    ("both", `policy main { if destination in dropped { reject } accept }`),
+    ("old", `let dropped: prefix_set = {}`),
+    ("new", `let dropped: prefix_set = {::/0}`),
+    ("r", "a ::/1 preference 1\na ::/0 preference 1"),
+  ]
+  explanation = `
+    ::/0: lost
+      before: a wins alone
+      after: no route was accepted
+      a verdict: accepted (both:1), now rejected (both:1)
+    `
+  counts = "total 2, unknown 0, lost 1, gained 0, moved 0, altered 0, backups 0, unchanged 1\n"
+  command = "compare both --before old --after new --routes r"
+  expect result_of(command, files)
+    == CommandResult { exit_code: 5, stdout: "{explanation}\n\n{counts}" }
+  expect result_of("{command} --brief", files) == CommandResult { exit_code: 5, stdout: counts }
+}
+
+test "both sides' mistakes are reported together, before the routes are read" with scenarios {
+  files: List<(Str, Str)> = [
+    ("both", "let x: number = level\nlet y: bool = 1"),
+    ("old", "let level: number = 1\npolicy main \{ call f accept }"),
+    ("new", accepting),
+  ]
+  expected = """
+    before and after:
+    both:2:15: `y` has to be a bool, but this is a number
+        let y: bool = 1
+                      ^
+    before:
+    old:2:15: there's no policy named `f`
+        policy main \{ call f accept }
+                      ^^^^^^
+    after:
+    both:1:17: there's no constant or parameter named `level`
+        let x: number = level
+                        ^^^^^
+    routepick: 3 mistakes, so no route was evaluated
+    """
+  expect result_of("compare both --before old --after new -r missing", files)
+    == refusal(1, expected)
+}
+
+test "a syntax error on one side doesn't hide a type error on the other" with scenarios {
+  files: List<(Str, Str)> = [("p", "policy"), ("q", "let x: bool = 1")]
+  (before, after) = each(("p", "q"), ("q", "p"))
+  done = result_of("compare --before {before} --after {after} -r missing", files)
+  expect done.exit_code == 1 and done.stdout == ""
+  expect done.stderr.starts_with("before:\n{before}:1:")
+  expect done.stderr.contains("\nafter:\n{after}:1:")
+}
+
+test "a side that lacks the outermost policy is named, unless the other has a mistake"
+    with scenarios {
+  files: List<(Str, Str)> = [("p", accepting), ("empty", ""), ("bad", "let"), ("r", good_routes)]
+  message = "there's no policy named `main` (choose the outermost one with --policy)"
+  expect result_of("compare --before empty --after p -r r", files)
+    == refusal(2, "routepick: before: {message}")
+  expect result_of("compare --before p --after empty -r r", files)
+    == refusal(2, "routepick: after: {message}")
+  expect result_of("compare --before empty --after bad -r r", files).exit_code == 1
+}
+
+test "a comparison refuses bad routes and missing files as a run does" with scenarios {
+  files: List<(Str, Str)> = [("p", accepting), ("r", "{good_routes}b ::/0 preference x")]
+  expect result_of("compare --before p --after p -r r", files) == result_of("run p -r r", files)
+  for arguments in [
+    "x --before p --after p -r r",
+    "--before x --after p -r r",
+    "--before p --after x -r r",
+    "--before p --after p -r x",
+  ] {
+    expect result_of("compare {arguments}", files)
+      == refusal(2, "routepick: \"x\": no such file or folder")
+  }
+}
+
+test "a comparison needs both sides and the routes" with scenarios {
+  (arguments, missing) = each(
+    ("p --after p -r r", "--before"),
+    ("p --before p -r r", "--after"),
+    ("--before p --after p", "--routes"),
+  )
+  done = result_of("compare {arguments}", [("p", accepting), ("r", good_routes)])
+  expect done.exit_code == 2 and done.stdout == "" and done.stderr.contains("{missing} is needed")
+}
