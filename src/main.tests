@@ -1,5 +1,6 @@
 // These tests run the real main on a simulated machine.
 import server/scenarios { CommandResult, run_command, start_command, write_file }
+import ./compare_examples
 import ./random_cases
 
 const good_routes = "a ::/0 preference 1\n"
@@ -280,4 +281,20 @@ test "a comparison needs both sides and the routes" with scenarios {
   )
   done = result_of("compare {arguments}", [("p", accepting), ("r", good_routes)])
   expect done.exit_code == 2 and done.stdout == "" and done.stderr.contains("{missing} is needed")
+}
+
+fn as_lines(text: Str) -> Text {
+  if text.is_empty() { "" } else { "{text}\n" }
+}
+
+test "the owner's comparisons come out to the letter" with scenarios {
+  example = compare_examples.all[each(0..compare_examples.all.size)]
+  scenarios.run(main, autostart: false, () => {
+    for (name, text) in example.files { write_file(name, as_lines(text)) }
+    expect run_command(example.command) == CommandResult {
+      exit_code: example.exit_code,
+      stdout: as_lines(example.stdout),
+      stderr: as_lines(example.stderr),
+    }
+  })
 }
