@@ -298,3 +298,45 @@ test "the owner's comparisons come out to the letter" with scenarios {
     }
   })
 }
+
+// Compares random policies on random routes, and returns what was printed.
+fn expect_comparison(seed: u64) -> Text {
+  trial = random_cases.comparison(seed)
+  for (name, text) in trial.files { write_file(name, text) }
+  expect run_command(trial.command) == trial.expected
+  trial.expected.stdout
+}
+
+test "a comparison agrees with the model" (seed: u64) with scenarios {
+  scenarios.run(main, autostart: false, () => { _ = expect_comparison(seed) })
+}
+
+test "so do a thousand fixed comparisons, which reach every kind of line" with scenarios {
+  set_time_limit(120s)
+  scenarios.run(main, autostart: false, () => {
+    texts = List.filled_by(1000, seed => expect_comparison(u64(seed)))
+    for phrase in [
+      ": unknown\n", ": lost\n", ": gained\n", ": moved\n", ": altered\n", ": backups\n",
+      "unchanged 1", "by preference", "by path length", "by name", "wins alone", "verdict: failed",
+      "now failed", "verdict: declined", "now rejected", " path: ", " communities: ", " (r:",
+      ", p:", ", t:",
+    ] {
+      expect texts.count(text => text.contains(phrase)) >= 10
+    }
+  })
+}
+
+test "a mistake in any block of either side, or both, stops a comparison" (seed: u64)
+    with scenarios {
+  (heading, sides) = each(
+    ("before", "--before p --before q --after sound"),
+    ("after", "--before sound --after p --after q"),
+    ("before and after", "p --before q --after q"),
+  )
+  scenarios.run(main, autostart: false, files: [("sound", `policy p0 { accept }`)], () => {
+    for (name, text) in random_cases.flawed(seed).files { write_file(name, text) }
+    alone = run_command("run p q -r r -p p0")
+    expect run_command("compare {sides} -r r -p p0")
+      == CommandResult { exit_code: 1, stderr: "{heading}:\n{alone.stderr}" }
+  })
+}

@@ -21,7 +21,7 @@ fn Contender.length(self) -> Int { measure_of(@run.route, "path") }
 
 // Knocks routes out a comparison at a time. Returns the one that's left, and the comparison that
 // left it alone.
-fn knock_out(all: [Contender]) -> (Contender, Text) {
+pub fn knock_out(all: [Contender]) -> (Contender, Text) {
   var left = copy all
   for criterion in criteria {
     left = left.filter(a => left.all(b => match criterion {
@@ -36,7 +36,7 @@ fn knock_out(all: [Contender]) -> (Contender, Text) {
   panic("the names differ")
 }
 
-fn comparison(winner: Contender, loser: Contender, criterion: Str) -> Text {
+pub fn comparison(winner: Contender, loser: Contender, criterion: Str) -> Text {
   "by {criterion}: " + match criterion {
     "preference" => "{winner.preference()} is higher than {loser.preference()}"
     "path length" => "{winner.length()} is shorter than {loser.length()}"
@@ -108,6 +108,10 @@ fn Contender.story(self) -> Text {
 
 pub fn has_failed(contenders: [Contender]) -> Bool {
   contenders.any(each => each.run.verdict == "fail")
+}
+
+pub fn failure_message(failures: Int) -> Text {
+  "routepick: evaluation failed for {failures} destination{if failures > 1 { "s" } else { "" }}\n"
 }
 
 pub fn explanation(destination: Str, contenders: [Contender], is_brief: Bool) -> Text {

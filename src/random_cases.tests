@@ -2,10 +2,11 @@
 import random
 import server/scenarios { CommandResult }
 import ./model
+import ./model_comparison
 import ./model_report { Contender }
 import ./model_values
 import ./random_policies { Policies }
-import ./random_terms { Author, file_names, prefixes }
+import ./random_terms { Author, prefixes }
 
 // Each file has its name and its text.
 pub data Trial { files: List<(Text, Text)>, command: Text, expected: CommandResult }
@@ -47,16 +48,14 @@ fn Routes.expected(self, is_brief: Bool) -> CommandResult {
 
   stdout = explanations.join("\n")
   if failures == 0 { return CommandResult { stdout } }
-  stderr =
-    "routepick: evaluation failed for {failures} destination{if failures > 1 { "s" } else { "" }}\n"
-  CommandResult { exit_code: 3, stdout, stderr }
+  CommandResult { exit_code: 3, stdout, stderr: model_report.failure_message(failures) }
 }
 
 // Some of them are saved as on Windows.
 fn files_of(edit author: Author, routes: Routes) -> List<(Text, Text)> {
   files: List<(Text, Text)> = [
-    (file_names[0], author.texts[0]),
-    (file_names[1], author.texts[1]),
+    (author.file_names[0], author.texts[0]),
+    (author.file_names[1], author.texts[1]),
     ("r", routes.text),
   ]
   files.map(((name, text)) => {
@@ -75,6 +74,59 @@ pub fn valid(seed: u64) -> Trial {
     files: files_of(edit author, routes),
     command: command(edit author) + if is_brief { " --brief" } else { "" },
     expected: routes.expected(is_brief),
+  }
+}
+
+// One side's outermost policy, which rejects the routes with one community and gives p0 the rest.
+// Two sides that differ only in these are as close as after a real edit.
+type Filter { file: Text, tag: Int }
+
+fn Filter.source(self) -> (Text, Text) {
+  (@file, "policy main \{ if 1:{@tag} in communities \{ reject } call p0 decline }")
+}
+
+fn Filter.apply(self, policies: Policies, route: Contender) -> Contender {
+  place = "{@file}:1"
+  if model_values.attribute_text(route.arrived, "communities") == "\{1:{@tag}}" {
+    return Contender { ..route, run: model.Run { route: route.arrived, verdict: "reject", place } }
+  }
+
+  var run = model.run_outermost(policies, route.arrived)
+  if run.verdict == "decline" { run.place = place }
+  Contender { ..route, run }
+}
+
+// The sides either share their other policies, or give the same names to unrelated ones.
+pub fn comparison(seed: u64) -> Trial {
+  var author = Author { rng: random.new(seed) }
+  var other = Author { rng: random.new(~seed), file_names: ["s", "t"] }
+  (before, _) = random_policies.make_up(edit author)
+  (unrelated, _) = random_policies.make_up(edit other)
+  routes = make_up_routes(edit author, before)
+  (after, files) = if author.rng.below(2) == 0 {
+    (before, "p q")
+  } else {
+    (unrelated, "--after t --before p --after s --before q")
+  }
+
+  old_filter = Filter { file: "old", tag: author.rng.below(4) }
+  new_filter = Filter { file: "new", tag: author.rng.below(4) }
+  destinations = Set.of(routes.all.map(each => each.0)).keys().map(destination => {
+    contenders = routes.all.filter(each => each.0 == destination).map(each => each.1)
+    model_comparison.Destination {
+      prefix: prefixes[destination],
+      before: contenders.map(each => old_filter.apply(before, each)),
+      after: contenders.map(each => new_filter.apply(after, each)),
+    }
+  })
+
+  is_brief = author.rng.below(8) == 0
+  Trial {
+    files: files_of(edit author, routes)
+      + files_of(edit other, routes)
+      + [old_filter.source(), new_filter.source()],
+    command: "compare {files} --before old --after new -r r{if is_brief { " --brief" } else { "" }}",
+    expected: model_comparison.expected(destinations, is_brief),
   }
 }
 

@@ -70,13 +70,12 @@ pub const comparisons: List<(Kind, Text, Kind)> = [
   (:community_set, "== != overlaps", :community_set),
 ]
 
-pub const file_names: List<Text> = ["p", "q"]
-
 // `names` has what an expression may read. `words` has all that's been written, each with its
 // place.
 pub data Author {
   rng: random.Rng,
   names: List<(Text, Kind, Form)> = [],
+  file_names: List<Text> = ["p", "q"],
   texts: List<Text> = ["", ""],
   file: Size = 0,
   words: List<Quote> = [],
@@ -89,9 +88,9 @@ pub fn Author.pick(edit self, options: Str) -> Text {
 
 pub fn Author.kind(edit self) -> Kind { Kind.all[@rng.below(Kind.all.size)] }
 
-pub fn Author.pick_file(edit self) { @file = @rng.below(file_names.size) }
+pub fn Author.pick_file(edit self) { @file = @rng.below(@file_names.size) }
 
-pub fn Author.place(self) -> Text { "{file_names[@file]}:{@texts[@file].count("\n") + 1}" }
+pub fn Author.place(self) -> Text { "{@file_names[@file]}:{@texts[@file].count("\n") + 1}" }
 
 pub fn Author.new_line(edit self) {
   @texts[@file].add(if @rng.below(8) == 0 { " # }\n\n" } else { "\n" })
