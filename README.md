@@ -2,7 +2,7 @@
 
 Tries routing policies on candidate routes before they reach a router. It says which route wins to
 each destination and why, citing source lines, and shows which changes were kept and which were
-rolled back.
+rolled back. It also compares the policies before and after a change.
 
 Build it with `stet release -o out/routepick`. Then, in examples/:
 
@@ -22,12 +22,63 @@ otherwise `main`, and can't have parameters.
 
 | Exit code | Meaning |
 |-|-|
-| 0 | All went well, even if no route was accepted. |
+| 0 | All went well, even if no route was accepted. For `compare`, every destination is unchanged. |
 | 1 | The policies or the routes have mistakes, so no route was evaluated. |
 | 2 | The command line is wrong, or a file can't be read. |
 | 3 | A route's evaluation failed, as when its preference went below 0. Its destination has no winner. |
 | 4 | The output couldn't be written. |
+| 5 | `compare` found a change, and no route failed. |
 | 141 | What was reading the output stopped early, as `head` does. |
+
+## Comparing before and after a change
+
+`compare` shows just what an edit would change, and why. In examples/, new-sets.policy has another
+`drain` community, and one bogon fewer:
+
+    ../out/routepick compare import.policy --before sets.policy --after new-sets.policy --routes routes.txt
+
+That prints this, and exits with 5:
+
+    203.0.113.0/24: moved
+      before: transit-a wins over customer by path length: 3 is shorter than 4
+      after: customer wins over transit-a by preference: 200 is higher than 100
+      customer preference: 100 (routes.txt:2), now 200 (import.policy:22)
+      customer communities: {65535:0} (routes.txt:2), now {64500:100, 65535:0} (import.policy:21)
+
+    10.1.0.0/16: gained
+      before: no route was accepted
+      after: transit-a wins alone
+      transit-a verdict: rejected (import.policy:3), now accepted (import.policy:6)
+
+    total 3, unknown 0, lost 0, gained 1, moved 1, altered 0, backups 0, unchanged 1
+    moved from transit-a to customer: 1
+
+`--before` and `--after` are both needed, and may be repeated. The other policy files belong to both
+sides. Each side has its own names, and `--policy` applies to both. The routes may come from a pipe,
+as with `--routes /dev/stdin`.
+
+Each destination gets the first kind that fits, and all but the unchanged are printed.
+
+| Kind | Meaning |
+|-|-|
+| `unknown` | A route fails on either side, or both. The exit code is 3. |
+| `lost` | It has a winner only before. |
+| `gained` | It has a winner only after. |
+| `moved` | A different route wins. |
+| `altered` | The winner ends with a different preference, path or communities. |
+| `backups` | Another route is accepted on just one side. |
+| `unchanged` | Anything else, even if a losing route ends differently, or one that was declined is now rejected. |
+
+The `before` and `after` lines name the winner, the runner-up and the comparison that decided. The
+routes follow, in the order of their file:
+
+- One whose verdicts differ, or that fails on either side, gets a `verdict` line.
+- One that both sides accept gets a line for each attribute that ends differently. Each side cites
+  every kept change to it, in the order made, even one that left it the same, or else the route's
+  own line.
+
+The totals count destinations. A `moved` line follows for each pair of winners, with the largest count
+first, and then by the old name and the new one in ASCII order. `--brief` prints only the totals.
 
 ## Routes
 

@@ -24,6 +24,23 @@ expect_exit 0 "$PROGRAM" check import.policy sets.policy
 expect_exit 0 "$PROGRAM" run import.policy sets.policy --routes routes.txt
 diff explanation.txt out
 
+# The comparison in README.md runs as it's shown there.
+readme=$examples/../README.md
+arguments=$(sed -n 's|^    \.\./out/routepick \(compare .*\)|\1|p' "$readme")
+sed -n '/^That prints this/,/^[^ ]/p' "$readme" | sed '1,2d; $d; s/^    //' | sed '$d' > shown
+expect_exit 5 "$PROGRAM" $arguments
+diff shown out
+
+# A pipe can only be read once, whether it has the routes or a file that the sides share.
+sides='--before sets.policy --after new-sets.policy'
+cat routes.txt | expect_exit 5 "$PROGRAM" compare import.policy $sides --routes /dev/stdin
+sed 's|/dev/stdin|routes.txt|g' out | diff shown -
+cat import.policy | expect_exit 5 "$PROGRAM" compare /dev/stdin $sides --routes routes.txt
+sed 's|/dev/stdin|import.policy|g' out | diff shown -
+
+expect_exit 4 sh -c '"$PROGRAM" "$@" > /dev/full' sh $arguments
+expect_text err 'the output is incomplete'
+
 expect_exit 1 "$PROGRAM" check import.policy
 expect_text err 'no constant or parameter named `bogons`'
 
