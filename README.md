@@ -223,12 +223,29 @@ These stop at the decision that's handed to the report. Putting it into words is
 These start from the parsed files, and take the table of what each operator allows as given. They
 don't say that valid policies pass, or that working out their constant parts keeps their meaning.
 
+**Comparing**
+- A destination is unchanged exactly when no route to it fails, both sides accept the same routes, and
+  any winner is the same and ends the same. Each other kind is given exactly when its row in the table
+  is the first that fits.
+- Each destination in the routes that were read is counted once, under its own kind. Without
+  `--brief`, those that changed, and no others, are handed to the report, unless the output is lost.
+- Each side is checked with just its own files. Its results for a destination come from running its
+  own outermost policy on all of the routes to it, with the evaluator and the choice that `run` uses.
+- The routes aren't parsed, and none is evaluated, until both sides have passed the checker.
+
+These start from each side's list of files, and stop at what's handed to the report and the count of
+each kind. Which files go to which side, the pairs of winners, the text and the exit code are only
+tested.
+
 ### Only tested
 
 - All that's printed, and every line that's cited. The whole output and the exit code are compared
   with a plain model's, on random policies in two files and routes to several destinations. Those have
   constants and parameters of every type, sets, patterns, `else if`, handlers and routes that fail.
   That also tests that valid policies pass, and the operators' answers.
+- The same for `compare`, with sides that differ by a small edit and sides that are unrelated. The
+  comparison above is run as it's shown, and so is one of 900,000 routes. That this costs about two
+  brief runs was measured by hand.
 - That a mistake is reported at its own line, by putting one into any block of a random policy, and
   at any position in a set.
 - That a constant can't be defined by itself, that constants and parameters can't share a name, that

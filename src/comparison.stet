@@ -1,6 +1,6 @@
 // Says how the routes to one destination fare before and after a change to the policies.
 import ./checker { Program }
-import ./decision { Candidate, Decision }
+import ./decision { Candidate, Decision, final, was_accepted }
 import ./evaluator
 import ./route { Route }
 import ./source { Sources }
@@ -11,14 +11,39 @@ pub data Version { sources: Sources, program: Program, policy: Policy }
 
 // What one side makes of the routes to a destination.
 pub type Side { pub readonly candidates: List<Candidate>, pub readonly outcome: Decision }
+  claim @outcome == decision.decide(@candidates)
 
 // Both sides have the same routes, in the same order.
 pub type Comparison { pub readonly before: Side, pub readonly after: Side }
+  where before.candidates.size == after.candidates.size
 
 // A destination gets the first of these that fits.
 pub type Kind = unknown | lost | gained | moved | altered | backups | unchanged
 
+// Whether this is what `run` makes of the routes, with this version alone.
+pub spec fn Side.is_run_of(self, version: Version, routes: [Route]) -> Bool {
+  @candidates.size == routes.size and every at, each in @candidates {
+    identical(each.route, routes[at])
+      and identical(
+        each.evaluation,
+        evaluator.evaluate(version.program, version.policy, each.route),
+      )
+  }
+}
+
+spec fn Side.has_failure(self) -> Bool {
+  @candidates.any(each => each.evaluation.outcome is :failed(_))
+}
+
+spec fn Side.accepts_any(self) -> Bool { @candidates.any(each => was_accepted(each)) }
+
+spec fn Side.winner(self) -> Size? {
+  if @outcome is :won(choice) { choice.winner } else { none }
+}
+
 fn Side.new(version: Version, routes: [Route]) -> Side {
+  claim result.is_run_of(version, routes)
+
   candidates = routes.map(each => Candidate {
     route: each,
     evaluation: evaluator.evaluate(version.program, version.policy, each),
@@ -29,10 +54,45 @@ fn Side.new(version: Version, routes: [Route]) -> Side {
 }
 
 pub fn Comparison.new(before: Version, after: Version, routes: [Route]) -> Comparison {
+  claim result.before.is_run_of(before, routes) and result.after.is_run_of(after, routes)
+
   Comparison { before: Side(before, routes), after: Side(after, routes) }
 }
 
 pub fn Comparison.kind(self) -> Kind {
+  spec fails_somewhere = @before.has_failure() or @after.has_failure()
+  spec same_accepted = every at, was in @before.candidates {
+    was_accepted(was) == was_accepted(@after.candidates[at])
+  }
+
+  spec same_winner = @before.winner() == @after.winner()
+  spec same_ending = if @before.winner() is some(at) {
+    final(@before.candidates[at]) == final(@after.candidates[at])
+  } else {
+    true
+  }
+
+  claim (result is :unchanged)
+    == (not fails_somewhere and same_accepted and same_winner and same_ending)
+
+  // The other kinds each mean what they say.
+  claim (result is :unknown) == fails_somewhere
+  claim if not fails_somewhere {
+    (result is :lost) == (@before.accepts_any() and not @after.accepts_any())
+      and (result is :gained) == (@after.accepts_any() and not @before.accepts_any())
+      and (result is :moved) == (@before.accepts_any() and @after.accepts_any() and not same_winner)
+      and (result is :altered) == (same_winner and not same_ending)
+      and (result is :backups) == (same_winner and same_ending and not same_accepted)
+  }
+
+  // I'm never told that it's unchanged when a route that I could fall back on is gone, and an edit
+  // that leaves every route as it was raises no alarm.
+  claim every at, was in @before.candidates {
+    if was_accepted(was) and not was_accepted(@after.candidates[at]) { result is not :unchanged }
+  }
+
+  claim if identical(@before.candidates, @after.candidates) { result is :unchanged | :unknown }
+
   match (@before.outcome, @after.outcome) {
     (:unknown, _) | (_, :unknown) => :unknown
     (:won(_), :none_accepted) => :lost

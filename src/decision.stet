@@ -53,7 +53,7 @@ pub fn Candidate.entry(self) -> Entry {
   }
 }
 
-spec fn was_accepted(candidate: Candidate) -> Bool {
+pub spec fn was_accepted(candidate: Candidate) -> Bool {
   candidate.evaluation.outcome is :ended(ending) and ending.verdict == :accept
 }
 
@@ -62,7 +62,7 @@ spec fn outranks(a: route.Attributes, b: route.Attributes) -> Bool {
 }
 
 // The claims read the routes themselves, and not their entries, so that they cover `entry` too.
-spec fn final(candidate: Candidate) -> route.Attributes { candidate.evaluation.journal.current }
+pub spec fn final(candidate: Candidate) -> route.Attributes { candidate.evaluation.journal.current }
 
 spec fn is_no_worse(a: Candidate, b: Candidate) -> Bool {
   outranks(final(a), final(b))

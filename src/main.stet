@@ -3,11 +3,12 @@
 // routepick compare [FILE...] --before FILE --after FILE --routes FILE [--policy NAME] [--brief]
 //
 // Only this module reads files or prints.
+import addr
 import cli
 import io
 import system
 import ./checker { Program }
-import ./comparison { Comparison, Version }
+import ./comparison { Comparison, Kind, Version }
 import ./comparison_report
 import ./decision { Candidate }
 import ./evaluator
@@ -162,6 +163,19 @@ fn failed_for(undecided: Int) -> Stop {
 
 // Returns the exit code. Each side has its own sources, so `listed` gets just the routes file.
 fn compare(common: [cli.File], options: Compare, edit listed: Sources) -> u8 {
+  // The routes aren't even read until both sides have passed the checker.
+  claim before evaluator.evaluate(_, _, _) { compile_both returned _ }
+  claim before route_file.parse(_, _) { compile_both returned _ }
+
+  // The two sides that passed are compared on all the routes that were read.
+  claim if succeeds { compare_all returned _ }
+  claim before compare_all(_, was, now, given, _, _) {
+    last route_file.parse returned parsed
+      and identical(given, decision.by_destination(parsed))
+      and last compile_both returned sides
+      and identical(sides, (was, now))
+  }
+
   both = common.map(read)
   (before, after) = compile_both(
     Sources { files: both + options.before.map(read) },
@@ -170,18 +184,35 @@ fn compare(common: [cli.File], options: Compare, edit listed: Sources) -> u8 {
   )
 
   listed.files = [read(options.routes)]
-  routes = route_file.parse(0, listed.files[0].text)
-  found = compare_all(listed, before, after, routes, options.brief)
+  groups = decision.by_destination(route_file.parse(0, listed.files[0].text))
+  var found = Totals()
+  print(add => {
+    found = compare_all(listed, before, after, groups, options.brief, add)
+  })
+
   if found.count(:unknown) > 0 { fail failed_for(found.count(:unknown)) }
   if found.count(:unchanged) == found.total() { 0 } else { changed_exit_code }
 }
 
 fn compile_both(take before: Sources, take after: Sources, name: Str) -> (Version, Version) {
+  // Each side passed the checker with its own files alone.
+  claim if succeeds {
+    is_compiled(result.0, old before, name) and is_compiled(result.1, old after, name)
+  }
+
   var found = Mistakes {}
   was = compile_side(before, edit found.before)
   now = compile_side(after, edit found.after)
   (some(old_program), some(new_program)) = (was, now) else fail found
   (version("before", before, old_program, name), version("after", after, new_program, name))
+}
+
+spec fn is_compiled(side: Version, sources: Sources, name: Str) -> Bool {
+  identical(side.sources, sources)
+    and checker.compile(sources.files) returns program
+    and identical(side.program, program)
+    and program.policies.get(name) is some(policy)
+    and identical(side.policy, policy)
 }
 
 // Returns none if the files have mistakes, and describes those.
@@ -202,25 +233,57 @@ fn compare_all(
   listed: Sources,
   before: Version,
   after: Version,
-  take routes: List<Route>,
+  groups: Map<addr.Net, List<Route>>,
   is_brief: Bool,
+  add: fn([u8]) fails io.Error,
 ) -> Totals {
+  // Each destination is counted once, under its own kind.
+  claim if succeeds {
+    every kind: Kind {
+      result.count(kind)
+        == groups.entry_list().count(each => kind_of(before, after, each.value) == kind)
+    }
+  }
+
+  // What's explained for a destination is each side's own run on its routes, and it has changed.
+  claim before comparison_report.explain(_, destination, compared) {
+    groups.get(destination) is some(group)
+      and compared.before.is_run_of(before, group)
+      and compared.after.is_run_of(after, group)
+      and compared.kind() is not :unchanged
+  }
+
+  // None that changed is left out, unless the output is lost.
+  claim if succeeds and not is_brief {
+    every destination, group in groups {
+      Comparison(before, after, group).kind() is :unchanged
+        or comparison_report.explain(_, destination, _) called
+    }
+  }
+
   files = comparison_report.Files { before: before.sources, after: after.sources, routes: listed }
-  groups = decision.by_destination(routes)
   var found = Totals()
-  print(add => {
-    for destination, group in groups {
-      compared = Comparison(before, after, group)
-      found.add(compared)
-      if not is_brief and compared.kind() is not :unchanged {
-        add(comparison_report.explain(files, destination, compared))
-      }
+  for destination, group in groups {
+    invariant every kind: Kind {
+      found.count(kind)
+          + _rest.entry_list().count(each => kind_of(before, after, each.value) == kind)
+        == groups.entry_list().count(each => kind_of(before, after, each.value) == kind)
     }
 
-    add(found.text())
-  })
+    compared = Comparison(before, after, group)
+    found.add(compared)
+    if not is_brief and compared.kind() is not :unchanged {
+      add(comparison_report.explain(files, destination, compared))
+    }
+  }
 
+  add(found.text())
   found
+}
+
+// Only claims use this. It's optional so that a proof can read a call that doesn't return as none.
+fn kind_of(before: Version, after: Version, routes: [Route]) -> Kind? {
+  Comparison(before, after, routes).kind()
 }
 
 fn print(fill: fn(fn([u8]) fails io.Error) fails io.Error) {

@@ -1,22 +1,30 @@
 // Counts a comparison's destinations by their kind, and the moves by their old and new winners.
 import ./comparison { Comparison, Kind }
 
-pub type Totals {
-  by_kind: Map<Kind, Int> = Map(),
-  pub readonly moves: Map<(Text, Text), Int> = Map(),
-}
+pub type Totals { by_kind: Map<Kind, Int> = Map(), moves: Map<(Text, Text), Int> = Map() }
+  // Each move is listed under one pair.
+  claim @moves.values().sum() == (@by_kind.get(:moved) else 0)
 
-pub fn Totals.new() -> Totals { Totals {} }
+pub fn Totals.new() -> Totals {
+  claim every kind: Kind { result.count(kind) == 0 }
+
+  Totals {}
+}
 
 pub fn Totals.count(self, kind: Kind) -> Int { @by_kind.get(kind) else 0 }
 
 pub fn Totals.total(self) -> Int { Kind.all.sum(kind => @count(kind)) }
 
 pub fn Totals.add(edit self, compared: Comparison) {
+  // The destination is counted once, under its own kind.
+  claim every kind: Kind {
+    @count(kind) == (old self).count(kind) + if kind == compared.kind() { 1 } else { 0 }
+  }
+
   kind = compared.kind()
-  @by_kind.increment(kind)
+  @by_kind.get_or_insert(kind, 0) += 1
   if kind is :moved {
-    @moves.increment((winner(compared.before), winner(compared.after)))
+    @moves.get_or_insert((winner(compared.before), winner(compared.after)), 0) += 1
   }
 }
 
