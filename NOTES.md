@@ -1,7 +1,12 @@
 # Notes
 
 ## Open questions about the spec
-None.
+- Should the runner-up be the route that would win if the winner were withdrawn? With meds, that can
+  clash with rule 3. Say `a` and `b` share a neighbor, `a` has the lower med, and `c` is from another.
+  `b` drops out, and `a` beats `c` by name, but without `a` it's `b` that would win. For now rule 3
+  prevails: the runner-up is `c`, by name.
+- Should `loses by med: 10 is lower than 20` name the route that has the 10? It needn't be the winner.
+  For now it doesn't, since the owner gave those exact words.
 
 ## Rules that must always hold
 1. A subpolicy that declines leaves no mark. I get back the route that I passed in, even if deeper
@@ -9,7 +14,7 @@ None.
 2. Only an accepted route wins. No accepted route to that destination has a higher preference, or
    the same preference and a shorter path.
 3. The comparison that I'm told decided the outcome really did: it's the one that separates the
-   winner from its closest rival.
+   winner from its closest rival, which is one that stayed in the running longest.
 4. The changes that I'm told were kept give exactly the final route. All the others are shown as
    discarded, with the decline that undid them.
 5. If my policies have a type error or a circular call anywhere, even in a branch that never runs,
@@ -19,8 +24,17 @@ None.
    the same routes, and any winner is the same and ends the same. Each is counted once.
 8. All that I'm told about a side is what `run` finds with that side's files alone.
 9. If either side has a mistake anywhere, no route is evaluated.
+10. A route never wins while an accepted route from the same neighbor has the same preference, the
+    same path length and a lower med.
+11. A routes file that gives no med has exactly the output that it had before there were meds.
 
 ## Other rules
+- A route that drops out by med is said to lose by med, whatever its name and the winner's neighbor.
+  The lower med that's quoted is the lowest among its own neighbor's accepted routes that are level
+  with it.
+- If the name decides, the runner-up is the next by name of those that didn't drop out by med.
+  Otherwise it's the route that would win without the winner.
+- An empty path's neighbor is none of the ASes, not even AS0.
 - A reject rolls nothing back, so a caller that carries on after `on reject` sees the subpolicy's
   changes.
 - A preference that leaves its range is neither wrapped nor clamped. It fails the route at once, even
