@@ -6,12 +6,16 @@ import ./source { Span }
 pub type Asn = u32
 pub type Preference = u32
 
+// A multi-exit discriminator, by which a neighbor says which of its routes to use. Lower is better.
+pub type Med = u32
+
 pub data Community { high: u16, low: u16 }
 
 // The parts of a route that a policy can rewrite. A path starts with the nearest network.
 pub data Attributes { preference: Preference, path: List<Asn>, communities: Set<Community> }
 
-pub data Route { name: Text, destination: addr.Net, attributes: Attributes, span: Span }
+// The route as it arrived. Its med isn't among the attributes, since no policy may see it.
+pub data Route { name: Text, destination: addr.Net, med: Med, attributes: Attributes, span: Span }
 
 // Reads digits such as "64500".
 pub fn parse_u32(digits: Str) -> u32? { u32.of(try digits.parse_digits(10)) }

@@ -1,6 +1,6 @@
 // Reads the candidate routes, which are written one to a line:
 //
-//     NAME DESTINATION preference NUMBER [path ASN...] [communities COMMUNITY...]
+//     NAME DESTINATION preference NUMBER [med NUMBER] [path ASN...] [communities COMMUNITY...]
 import addr
 import ./route { Asn, Attributes, Community, Route, parse_community, parse_prefix, parse_u32 }
 import ./source { Problem, Problems, Span }
@@ -52,6 +52,7 @@ fn Line.read_route(edit self) -> Route {
   destination = @read("a destination such as 192.0.2.0/24, with no host bits set", parse_prefix)
   if not @eat("preference") { fail @expected("`preference`") }
   preference = @read("a preference from 0 to 4294967295", parse_u32)
+  med = if @eat("med") { @read("a med from 0 to 4294967295", parse_u32) } else { 0 }
 
   var path = List<Asn>(), communities = Set<Community>()
   if @eat("path") {
@@ -75,7 +76,7 @@ fn Line.read_route(edit self) -> Route {
     fail @expected("`path`, `communities` or the end of the line")
   }
 
-  Route { name, destination, attributes: Attributes { preference, path, communities }, span }
+  Route { name, destination, med, attributes: Attributes { preference, path, communities }, span }
 }
 
 spec fn are_told_apart(routes: [Route]) -> Bool {

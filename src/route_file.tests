@@ -41,6 +41,39 @@ test "every wrong line is reported, at the word that's wrong" {
   ]
 }
 
+test "a med may follow the preference, and is otherwise 0" {
+  text = """
+    a ::/0 preference 1 med 20 path 1 communities 1:1
+    b ::/0 preference 1 med 4294967295 communities 1:1
+    c ::/0 preference 1 med 0
+    med ::/0 preference 1 path 1 # med 5
+    """
+  expect parse(0, text).map(r => r.med) == [20, 4294967295, 0, 0]
+}
+
+test "a med that's out of range, lacks its number or is out of place is a mistake" {
+  text = """
+    a ::/0 preference 1 med 4294967296
+    a ::/0 preference 1 med -1
+    a ::/0 preference 1 med
+    a ::/0 preference 1 med path 1
+    a ::/0 med 1 preference 1
+    a ::/0 preference 1 med 1 med 1
+    a ::/0 preference 1 path 1 med 1
+    a ::/0 preference 1 communities 1:1 med 1
+    """
+  expect summary(text) == [
+    "1 `4294967296` expected a med from 0 to 4294967295",
+    "2 `-1` expected a med from 0 to 4294967295",
+    "3 `` expected a med from 0 to 4294967295",
+    "4 `path` expected a med from 0 to 4294967295",
+    "5 `med` expected `preference`",
+    "6 `med` expected `path`, `communities` or the end of the line",
+    "7 `med` expected `communities`, or an AS number from 0 to 4294967295",
+    "8 `med` expected a community from 0:0 to 65535:65535",
+  ]
+}
+
 test "a name is used once for each destination, however that's spelled" {
   expect summary("a ::/0 preference 1\na 0.0.0.0/0 preference 1\na 0::0/0 preference 2")
     == ["3 `a` line 1 already has a route named a to ::/0"]
