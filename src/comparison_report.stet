@@ -28,9 +28,10 @@ fn summary(side: Side) -> Text {
     :unknown => return "no winner can be named"
   }
 
-  winner = side.candidates[choice.winner].entry()
+  entries = decision.entries(side.candidates)
+  winner = entries[choice.winner]
   margin = choice.margin else return "{winner.name} wins alone"
-  rival = side.candidates[margin.runner_up].entry()
+  rival = entries[margin.runner_up]
   "{winner.name} wins over {rival.name} by {report.comparison(winner, rival, margin.criterion)}"
 }
 

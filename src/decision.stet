@@ -2,7 +2,7 @@
 import addr
 import ./evaluator { Evaluation }
 import ./ranking { Choice, Criterion, Entry }
-import ./route { Route }
+import ./route { Asn, Med, Preference, Route }
 
 pub data Candidate { route: Route, evaluation: Evaluation }
 
@@ -43,14 +43,44 @@ pub fn Candidate.is_accepted(self) -> Bool {
   @evaluation.outcome is :ended(ending) and ending.verdict is :accept
 }
 
-pub fn Candidate.entry(self) -> Entry {
+// Meds are only compared among routes that have all of this in common.
+data Bracket { preference: Preference, path_length: Size, neighbor: Asn? }
+
+fn Candidate.bracket(self) -> Bracket {
   attributes = @evaluation.journal.current
-  Entry {
-    is_accepted: @is_accepted(),
+  Bracket {
     preference: attributes.preference,
     path_length: attributes.path.size,
-    name: @route.name,
+    neighbor: @route.neighbor(),
   }
+}
+
+fn lowest_meds(candidates: [Candidate]) -> Map<Bracket, Med> {
+  var lowest = Map<Bracket, Med>()
+  for each in candidates {
+    if not each.is_accepted() { continue }
+    edit med = lowest.get_or_insert(each.bracket(), each.route.med)
+    med = min(med, each.route.med)
+  }
+
+  lowest
+}
+
+// What each of a destination's routes is ranked by, in the same order.
+pub fn entries(candidates: [Candidate]) -> List<Entry> {
+  lowest = lowest_meds(candidates)
+  candidates.map(each => {
+    bracket = each.bracket()
+    Entry {
+      is_accepted: each.is_accepted(),
+      preference: bracket.preference,
+      path_length: bracket.path_length,
+      med: each.route.med,
+      // A route that wasn't accepted may be in a bracket that has none.
+      lowest_med: lowest.get(bracket) else each.route.med,
+      name: each.route.name,
+    }
+  })
 }
 
 pub spec fn was_accepted(candidate: Candidate) -> Bool {
@@ -61,28 +91,55 @@ spec fn outranks(a: route.Attributes, b: route.Attributes) -> Bool {
   a.preference > b.preference or (a.preference == b.preference and a.path.size < b.path.size)
 }
 
-// The claims read the routes themselves, and not their entries, so that they cover `entry` too.
+// The claims read the routes themselves, and not their entries, so that they cover `entries` too.
 pub spec fn final(candidate: Candidate) -> route.Attributes { candidate.evaluation.journal.current }
 
-spec fn is_no_worse(a: Candidate, b: Candidate) -> Bool {
-  outranks(final(a), final(b))
-    or (not outranks(final(b), final(a)) and a.route.name <= b.route.name)
+spec fn are_level(a: Candidate, b: Candidate) -> Bool {
+  final(a).preference == final(b).preference and final(a).path.size == final(b).path.size
+}
+
+spec fn share_a_neighbor(a: Candidate, b: Candidate) -> Bool {
+  (first, second) = (a.route.attributes.path, b.route.attributes.path)
+  if first.is_empty() { second.is_empty() } else { not second.is_empty() and first[0] == second[0] }
+}
+
+spec fn undercuts(a: Candidate, b: Candidate) -> Bool {
+  was_accepted(a) and are_level(a, b) and share_a_neighbor(a, b) and a.route.med < b.route.med
+}
+
+spec fn drops_out(all: [Candidate], candidate: Candidate) -> Bool {
+  any other in all { undercuts(other, candidate) }
+}
+
+// Routes that have both dropped out are only in an order if they share a neighbor.
+spec fn is_no_worse(all: [Candidate], a: Candidate, b: Candidate) -> Bool {
+  if not are_level(a, b) { return outranks(final(a), final(b)) }
+  if not drops_out(all, a) { return drops_out(all, b) or a.route.name <= b.route.name }
+  share_a_neighbor(a, b)
+    and (a.route.med < b.route.med or (a.route.med == b.route.med and a.route.name <= b.route.name))
 }
 
 // Whether two routes are still level when this comparison's turn comes.
-spec fn are_level_before(criterion: Criterion, a: Candidate, b: Candidate) -> Bool {
+spec fn are_level_before(
+  all: [Candidate],
+  criterion: Criterion,
+  a: Candidate,
+  b: Candidate,
+) -> Bool {
   match criterion {
     :preference => true
     :path_length => final(a).preference == final(b).preference
-    :name => final(a).preference == final(b).preference and final(a).path.size == final(b).path.size
+    :med => are_level(a, b)
+    :name => are_level(a, b) and not drops_out(all, a) and not drops_out(all, b)
   }
 }
 
 // Whether this comparison is reached, and puts `a` ahead. The routes file can't repeat a name.
-spec fn wins_by(criterion: Criterion, a: Candidate, b: Candidate) -> Bool {
-  are_level_before(criterion, a, b) and match criterion {
+spec fn wins_by(all: [Candidate], criterion: Criterion, a: Candidate, b: Candidate) -> Bool {
+  are_level_before(all, criterion, a, b) and match criterion {
     :preference => final(a).preference > final(b).preference
     :path_length => final(a).path.size < final(b).path.size
+    :med => undercuts(a, b)
     :name => a.route.name <= b.route.name
   }
 }
@@ -102,10 +159,13 @@ pub fn decide(candidates: [Candidate]) -> Decision {
       }
   }
 
-  // A tie goes to the name that sorts first.
+  // Nor does it go down a link when the neighbor asked for another that's as good.
+  claim if result is :won(choice) { not drops_out(candidates, candidates[choice.winner]) }
+
+  // A tie goes to the name that sorts first, among the routes that didn't drop out.
   claim if result is :won(choice) {
     every each in candidates {
-      if was_accepted(each) { is_no_worse(candidates[choice.winner], each) }
+      if was_accepted(each) { is_no_worse(candidates, candidates[choice.winner], each) }
     }
   }
 
@@ -113,7 +173,8 @@ pub fn decide(candidates: [Candidate]) -> Decision {
   claim if result is :won(choice) {
     every i, each in candidates {
       if was_accepted(each) and i != choice.winner {
-        choice.margin is some(margin) and is_no_worse(candidates[margin.runner_up], each)
+        choice.margin is some(margin)
+          and is_no_worse(candidates, candidates[margin.runner_up], each)
       }
     }
   }
@@ -123,7 +184,12 @@ pub fn decide(candidates: [Candidate]) -> Decision {
     margin.runner_up < candidates.size
       and margin.runner_up != choice.winner
       and was_accepted(candidates[margin.runner_up])
-      and wins_by(margin.criterion, candidates[choice.winner], candidates[margin.runner_up])
+      and wins_by(
+        candidates,
+        margin.criterion,
+        candidates[choice.winner],
+        candidates[margin.runner_up],
+      )
   }
 
   // Nobody is told that a comparison decided while a rival needed a later one.
@@ -131,12 +197,12 @@ pub fn decide(candidates: [Candidate]) -> Decision {
     every i, each in candidates {
       if was_accepted(each)
           and i != choice.winner
-          and are_level_before(margin.criterion, candidates[choice.winner], each) {
-        wins_by(margin.criterion, candidates[choice.winner], each)
+          and are_level_before(candidates, margin.criterion, candidates[choice.winner], each) {
+        wins_by(candidates, margin.criterion, candidates[choice.winner], each)
       }
     }
   }
 
   if candidates.any(each => each.evaluation.outcome is :failed(_)) { return :unknown }
-  :won(ranking.choose(candidates.map(each => each.entry())) else return :none_accepted)
+  :won(ranking.choose(entries(candidates)) else return :none_accepted)
 }

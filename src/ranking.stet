@@ -1,11 +1,19 @@
 // Picks the best of the routes to one destination, and says which comparison decided.
-import ./route { Preference }
+import ./route { Med, Preference }
 
 // All that the choice depends on, for one route as the policy left it.
-pub data Entry { is_accepted: Bool, preference: Preference, path_length: Size, name: Text }
+pub data Entry {
+  is_accepted: Bool,
+  preference: Preference,
+  path_length: Size,
+  med: Med,
+  // among the same neighbor's accepted routes with this preference and path length
+  lowest_med: Med,
+  name: Text,
+}
 
 // The comparisons, in the order that they're made.
-pub type Criterion = preference | path_length | name
+pub type Criterion = preference | path_length | med | name
 
 // The winner's closest rival, and the comparison that separates the two.
 pub data Margin { runner_up: Size, criterion: Criterion }
@@ -13,13 +21,19 @@ pub data Margin { runner_up: Size, criterion: Criterion }
 // Routes are given by their positions. There's no margin if only one route was accepted.
 pub data Choice { winner: Size, margin: Margin? }
 
+// A route drops out if this is above 0. Ranking by it, and not by the med itself, puts all the
+// routes in one order, though only meds from the same neighbor can be compared.
+fn Entry.excess_med(self) -> Int { Int(@med) - @lowest_med }
+
 // The first comparison in which two routes differ.
 pub fn separating(a: Entry, b: Entry) -> Criterion {
   claim (result is :preference) == (a.preference != b.preference)
-  claim (result is :name) == (a.preference == b.preference and a.path_length == b.path_length)
+  claim (result is :med | :name) == are_level(a, b)
+  claim (result is :name) == (are_level(a, b) and a.excess_med() == b.excess_med())
 
   if a.preference != b.preference { return :preference }
   if a.path_length != b.path_length { return :path_length }
+  if a.excess_med() != b.excess_med() { return :med }
   :name
 }
 
@@ -27,14 +41,20 @@ fn beats(a: Entry, b: Entry) -> Bool {
   match separating(a, b) {
     :preference => a.preference > b.preference
     :path_length => a.path_length < b.path_length
+    :med => a.excess_med() < b.excess_med()
     :name => a.name < b.name
   }
+}
+
+spec fn are_level(a: Entry, b: Entry) -> Bool {
+  a.preference == b.preference and a.path_length == b.path_length
 }
 
 spec fn is_no_worse(a: Entry, b: Entry) -> Bool {
   a.preference > b.preference
     or (a.preference == b.preference and a.path_length < b.path_length)
-    or (a.preference == b.preference and a.path_length == b.path_length and a.name <= b.name)
+    or (are_level(a, b) and a.excess_med() < b.excess_med())
+    or (are_level(a, b) and a.excess_med() == b.excess_med() and a.name <= b.name)
 }
 
 // The best accepted route, leaving out the one at `except`.
@@ -60,7 +80,7 @@ fn best(entries: [Entry], except: Size?) -> Size? {
 }
 
 // Whether another accepted route is still level with the winner after the preferences have been
-// compared, or after the path lengths have too.
+// compared, after the path lengths have too, or after the meds as well.
 spec fn is_tied_on_preference(entries: [Entry], winner: Int) -> Bool {
   any i, entry in entries {
     i != winner and entry.is_accepted and entry.preference == entries[winner].preference
@@ -73,6 +93,15 @@ spec fn is_tied_on_both(entries: [Entry], winner: Int) -> Bool {
       and entry.is_accepted
       and entry.preference == entries[winner].preference
       and entry.path_length == entries[winner].path_length
+  }
+}
+
+spec fn is_tied_on_all_three(entries: [Entry], winner: Int) -> Bool {
+  any i, entry in entries {
+    i != winner
+      and entry.is_accepted
+      and are_level(entry, entries[winner])
+      and entry.excess_med() == entries[winner].excess_med()
   }
 }
 
@@ -106,7 +135,9 @@ pub fn choose(entries: [Entry]) -> Choice? {
       :preference => not is_tied_on_preference(entries, choice.winner)
       :path_length => is_tied_on_preference(entries, choice.winner)
         and not is_tied_on_both(entries, choice.winner)
-      :name => is_tied_on_both(entries, choice.winner)
+      :med =>
+        is_tied_on_both(entries, choice.winner) and not is_tied_on_all_three(entries, choice.winner)
+      :name => is_tied_on_all_three(entries, choice.winner)
     }
   }
 

@@ -13,11 +13,12 @@ pub fn explain(
   outcome: Decision,
   is_brief: Bool,
 ) -> Text {
-  var text = "{destination}: {summary(sources, candidates, outcome)}"
+  entries = decision.entries(candidates)
+  var text = "{destination}: {summary(sources, candidates, entries, outcome)}"
   for at, candidate in candidates {
     if not is_brief { text.add("\n") }
     text.add("  {candidate.route.name} ({sources.cite(candidate.route.span)}) ")
-    text.add("{standing(sources, candidates, at, outcome)}\n")
+    text.add("{standing(sources, candidate, entries, at, outcome)}\n")
     if is_brief { continue }
     for line in story.tell(sources, candidate.evaluation).lines() { text.add("    {line}\n") }
   }
@@ -25,29 +26,35 @@ pub fn explain(
   text
 }
 
-fn summary(sources: Sources, candidates: [Candidate], outcome: Decision) -> Text {
+fn summary(sources: Sources, candidates: [Candidate], entries: [Entry], outcome: Decision) -> Text {
   match outcome {
     :won(choice) =>
-      "{candidates[choice.winner].route.name} wins\n{why(sources, candidates, choice)}"
+      "{candidates[choice.winner].route.name} wins\n{why(sources, candidates, entries, choice)}"
     :none_accepted => "no route was accepted\n"
     :unknown => "no winner can be named, because a route's evaluation failed\n"
   }
 }
 
-fn why(sources: Sources, candidates: [Candidate], choice: Choice) -> Text {
+fn why(sources: Sources, candidates: [Candidate], entries: [Entry], choice: Choice) -> Text {
   margin = choice.margin else return "  It's the only route that was accepted.\n"
   (winner, rival) = (candidates[choice.winner], candidates[margin.runner_up])
-  (best, second) = (winner.entry(), rival.entry())
+  (best, second) = (entries[choice.winner], entries[margin.runner_up])
   tie = match margin.criterion {
     :preference => ""
     :path_length => " Both have preference {best.preference}."
-    :name => " Both have preference {best.preference} and path length {best.path_length}."
+    :med | :name => " Both have preference {best.preference} and path length {best.path_length}."
   }
 
   var text = "  Decided against the runner-up, {second.name}, by {comparison(best, second, margin.criterion)}.{tie}\n"
   for each in [winner, rival] { text.add("    {preference_history(sources, each)}\n") }
   if margin.criterion is not :preference {
     for each in [winner, rival] { text.add("    {path_history(sources, each)}\n") }
+  }
+
+  if margin.criterion is :med {
+    for each in [winner.route, rival.route] {
+      text.add("    med of {each.name}: {each.med} ({sources.cite(each.span)})\n")
+    }
   }
 
   text
@@ -57,6 +64,8 @@ pub fn comparison(winner: Entry, loser: Entry, criterion: Criterion) -> Text {
   match criterion {
     :preference => "preference: {winner.preference} is higher than {loser.preference}"
     :path_length => "path length: {winner.path_length} is shorter than {loser.path_length}"
+    // The route that put the loser out needn't be the winner, which may have another neighbor.
+    :med => "med: {loser.lowest_med} is lower than {loser.med}"
     :name => "name: {winner.name} sorts before {loser.name}"
   }
 }
@@ -87,8 +96,14 @@ fn path_history(sources: Sources, candidate: Candidate) -> Text {
 }
 
 // How a route's evaluation ended, and how it fared against the winner.
-fn standing(sources: Sources, candidates: [Candidate], at: Size, outcome: Decision) -> Text {
-  ending = match candidates[at].evaluation.outcome {
+fn standing(
+  sources: Sources,
+  candidate: Candidate,
+  entries: [Entry],
+  at: Size,
+  outcome: Decision,
+) -> Text {
+  ending = match candidate.evaluation.outcome {
     :ended(found) => found
     :failed(problem) => return "failed at {sources.cite(problem.span)}: {problem.message}"
   }
@@ -99,6 +114,6 @@ fn standing(sources: Sources, candidates: [Candidate], at: Size, outcome: Decisi
   if ending.verdict is :reject { return verdict }
   if at == choice.winner { return "{verdict}, and wins" }
 
-  (winner, loser) = (candidates[choice.winner].entry(), candidates[at].entry())
+  (winner, loser) = (entries[choice.winner], entries[at])
   "{verdict}, but loses by {comparison(winner, loser, ranking.separating(winner, loser))}"
 }

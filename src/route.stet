@@ -17,6 +17,9 @@ pub data Attributes { preference: Preference, path: List<Asn>, communities: Set<
 // The route as it arrived. Its med isn't among the attributes, since no policy may see it.
 pub data Route { name: Text, destination: addr.Net, med: Med, attributes: Attributes, span: Span }
 
+// The network that it was learned from. Routes with an empty path share the neighbor `none`.
+pub fn Route.neighbor(self) -> Asn? { @attributes.path.first() }
+
 // Reads digits such as "64500".
 pub fn parse_u32(digits: Str) -> u32? { u32.of(try digits.parse_digits(10)) }
 
