@@ -1,6 +1,7 @@
 // These tests run the real main on a simulated machine.
 import server/scenarios { CommandResult, run_command, start_command, write_file }
 import ./compare_examples
+import ./med_examples
 import ./random_cases
 
 const good_routes = "a ::/0 preference 1\n"
@@ -287,8 +288,7 @@ fn as_lines(text: Str) -> Text {
   if text.is_empty() { "" } else { "{text}\n" }
 }
 
-test "the owner's comparisons come out to the letter" with scenarios {
-  example = compare_examples.all[each(0..compare_examples.all.size)]
+fn expect_example(example: compare_examples.Example) {
   scenarios.run(main, autostart: false, () => {
     for (name, text) in example.files { write_file(name, as_lines(text)) }
     expect run_command(example.command) == CommandResult {
@@ -297,6 +297,20 @@ test "the owner's comparisons come out to the letter" with scenarios {
       stderr: as_lines(example.stderr),
     }
   })
+}
+
+test "the owner's comparisons come out to the letter" with scenarios {
+  expect_example(compare_examples.all[each(0..compare_examples.all.size)])
+}
+
+test "so do the owner's examples of meds" with scenarios {
+  expect_example(med_examples.all[each(0..med_examples.all.size)])
+}
+
+test "a policy can't read or change the med" with scenarios {
+  statement = each(`if med > 1 { reject }`, "med = 1")
+  done = result_of("check p", [("p", "policy main \{ {statement} accept }")])
+  expect done.exit_code == 1 and done.stderr.starts_with("p:1:")
 }
 
 // Compares random policies on random routes, and returns what was printed.
