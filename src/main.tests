@@ -118,8 +118,8 @@ test "a reader that goes away ends the tool with 141" with scenarios {
 }
 
 // Runs random policies on random routes, and returns what was printed.
-fn compare_with_model(seed: u64) -> Text {
-  trial = random_cases.valid(seed)
+fn compare_with_model(seed: u64, are_tied: Bool = false) -> Text {
+  trial = random_cases.valid(seed, are_tied)
   for (name, text) in trial.files { write_file(name, text) }
   expect run_command(trial.command) == trial.expected
   trial.expected.stdout
@@ -314,8 +314,8 @@ test "a policy can't read or change the med" with scenarios {
 }
 
 // Compares random policies on random routes, and returns what was printed.
-fn expect_comparison(seed: u64) -> Text {
-  trial = random_cases.comparison(seed)
+fn expect_comparison(seed: u64, are_tied: Bool = false) -> Text {
+  trial = random_cases.comparison(seed, are_tied)
   for (name, text) in trial.files { write_file(name, text) }
   expect run_command(trial.command) == trial.expected
   trial.expected.stdout
@@ -337,6 +337,25 @@ test "so do a thousand fixed comparisons, which reach every kind of line" with s
     ] {
       expect texts.count(text => text.contains(phrase)) >= 10
     }
+  })
+}
+
+test "both commands agree with the model on routes that arrive tied" (seed: u64) with scenarios {
+  scenarios.run(main, autostart: false, () => {
+    _ = compare_with_model(seed, are_tied: true)
+    _ = expect_comparison(seed, are_tied: true)
+  })
+}
+
+test "so they do in three hundred fixed cases, where the med often has a part" with scenarios {
+  set_time_limit(120s)
+  scenarios.run(main, autostart: false, () => {
+    runs = List.filled_by(300, seed => compare_with_model(u64(seed), are_tied: true))
+    expect runs.count(text => text.contains(", by med")) >= 20
+    expect runs.count(text => text.contains("loses by med") and not text.contains(", by med")) >= 20
+
+    comparisons = List.filled_by(300, seed => expect_comparison(u64(seed), are_tied: true))
+    expect comparisons.count(text => text.contains("by med")) >= 20
   })
 }
 

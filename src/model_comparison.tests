@@ -13,7 +13,7 @@ fn accepted(side: [Contender]) -> List<Contender> {
 }
 
 fn winner(side: [Contender]) -> Contender? {
-  if has_failed(side) or accepted(side).is_empty() { none } else { knock_out(accepted(side)).0 }
+  if has_failed(side) or accepted(side).is_empty() { none } else { knock_out(accepted(side)) }
 }
 
 fn differences(was: Contender, now: Contender) -> List<Text> {
@@ -39,8 +39,9 @@ fn Destination.kind(self) -> Text {
 fn summary(side: [Contender]) -> Text {
   if has_failed(side) { return "no winner can be named" }
   best = winner(side) else return "no route was accepted"
-  rival = winner(side.filter(each => each.name != best.name)) else return "{best.name} wins alone"
-  reason = model_report.comparison(best, rival, knock_out(accepted(side)).1)
+  if accepted(side).size == 1 { return "{best.name} wins alone" }
+  rival = model_report.runner_up(accepted(side))
+  reason = model_report.comparison(accepted(side), rival)
   "{best.name} wins over {rival.name} {reason}"
 }
 

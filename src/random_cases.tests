@@ -14,25 +14,34 @@ pub data Trial { files: List<(Text, Text)>, command: Text, expected: CommandResu
 // The routes file, and each route in it with its destination.
 type Routes { text: Text = "", all: List<(Int, Contender)> = [] }
 
-// The destinations are interleaved and share their routes' names, which are in no order.
-fn make_up_routes(edit author: Author, policies: Policies) -> Routes {
+// The destinations are interleaved and share their routes' names, which are in no order. With
+// `are_tied`, the routes all arrive with one preference and one path length.
+fn make_up_routes(edit author: Author, policies: Policies, are_tied: Bool = false) -> Routes {
   var routes = Routes {}
   destinations = List.filled_by(1 + author.rng.below(3), _ => author.rng.below(prefixes.size))
-  for _ in 0..=author.rng.below(5 * destinations.size) {
+  tied_length = author.rng.below(3)
+  for _ in 0..=author.rng.below((if are_tied { 15 } else { 5 }) * destinations.size) {
     destination = destinations[author.rng.below(destinations.size)]
     name = author.pick("a b B ab r2 r10 z-1 z.1")
     if routes.all.any(each => each.0 == destination and each.1.name == name) { continue }
     if author.rng.below(4) == 0 { routes.text.add("# A comment\n") }
 
-    path = List.filled_by(author.rng.below(3), _ => author.rng.below(3))
-    (preference, tag) = (author.rng.below(3), author.rng.below(3))
+    (preference, length) = if are_tied {
+      (1, tied_length)
+    } else {
+      (author.rng.below(3), author.rng.below(3))
+    }
+
+    path = List.filled_by(length, _ => author.rng.below(3))
+    (med, tag) = ([0, 9, 10, 4294967295][author.rng.below(4)], author.rng.below(3))
     place = "r:{routes.text.count("\n") + 1}"
     routes.text.add("{name} {prefixes[destination]} preference {preference}")
+    if med > 0 or author.rng.below(2) == 0 { routes.text.add(" med {med}") }
     routes.text.add(" path {path.map(n => "{n}").join(" ")} communities 1:{tag}\n")
 
     arrived = model_values.route(destination, preference, path, [tag])
     run = model.run_outermost(policies, arrived)
-    routes.all.push((destination, Contender { name, place, arrived, run }))
+    routes.all.push((destination, Contender { name, place, med, arrived, run }))
   }
 
   routes
@@ -65,10 +74,10 @@ fn files_of(edit author: Author, routes: Routes) -> List<(Text, Text)> {
 
 fn command(edit author: Author) -> Text { "run {author.pick("p_q q_p")} --routes r --policy p0" }
 
-pub fn valid(seed: u64) -> Trial {
+pub fn valid(seed: u64, are_tied: Bool = false) -> Trial {
   var author = Author { rng: random.new(seed) }
   (policies, _) = random_policies.make_up(edit author)
-  routes = make_up_routes(edit author, policies)
+  routes = make_up_routes(edit author, policies, are_tied)
   is_brief = author.rng.below(8) == 0
   Trial {
     files: files_of(edit author, routes),
@@ -97,12 +106,12 @@ fn Filter.apply(self, policies: Policies, route: Contender) -> Contender {
 }
 
 // The sides either share their other policies, or give the same names to unrelated ones.
-pub fn comparison(seed: u64) -> Trial {
+pub fn comparison(seed: u64, are_tied: Bool = false) -> Trial {
   var author = Author { rng: random.new(seed) }
   var other = Author { rng: random.new(~seed), file_names: ["s", "t"] }
   (before, _) = random_policies.make_up(edit author)
   (unrelated, _) = random_policies.make_up(edit other)
-  routes = make_up_routes(edit author, before)
+  routes = make_up_routes(edit author, before, are_tied)
   (after, files) = if author.rng.below(2) == 0 {
     (before, "p q")
   } else {
