@@ -68,7 +68,9 @@ fn lowest_meds(candidates: [Candidate]) -> Map<Bracket, Med> {
 
 // What each of a destination's routes is ranked by, in the same order.
 pub fn entries(candidates: [Candidate]) -> List<Entry> {
-  lowest = lowest_meds(candidates)
+  // Most destinations have no meds, and needn't pay for a map of them.
+  has_meds = candidates.any(each => each.route.med > 0)
+  lowest = if has_meds { lowest_meds(candidates) } else { Map<Bracket, Med>() }
   candidates.map(each => {
     bracket = each.bracket()
     Entry {
@@ -76,7 +78,7 @@ pub fn entries(candidates: [Candidate]) -> List<Entry> {
       preference: bracket.preference,
       path_length: bracket.path_length,
       med: each.route.med,
-      // A route that wasn't accepted may be in a bracket that has none.
+      // If its bracket isn't listed, nothing undercuts it.
       lowest_med: lowest.get(bracket) else each.route.med,
       name: each.route.name,
     }

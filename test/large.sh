@@ -33,6 +33,15 @@ awk 'BEGIN { for (i = 0; i < 100000; i++) printf "r%d ::/0 preference %d\n", i, 
 "$PROGRAM" run policy --routes routes --brief > out
 test "$(head -n 1 out)" = '::/0: r99999 wins'
 
+# The same, all level, and two from each neighbor. Comparing every pair would take minutes.
+awk 'BEGIN {
+  for (i = 0; i < 100000; i++) printf "r%d ::/0 preference 1 med %d path %d\n", i, 100000 - i, i / 2
+}' > routes
+echo 'policy main { accept }' > policy
+timeout 10 "$PROGRAM" run policy --routes routes --brief > out
+test "$(head -n 1 out)" = '::/0: r1 wins'
+test "$(grep -c 'loses by med' out)" = 50000
+
 # The deepest calls that run, with a very deep condition at the bottom.
 awk 'BEGIN {
   print "policy main { call p1 accept }"
