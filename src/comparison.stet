@@ -11,7 +11,7 @@ pub data Version { sources: Sources, program: Program, policy: Policy }
 
 // What one side makes of the routes to a destination.
 pub type Side { pub readonly candidates: List<Candidate>, pub readonly outcome: Decision }
-  claim @outcome == decision.decide(@candidates)
+  claim decision.decide(@candidates) returns _ and @outcome == decision.decide(@candidates)
 
 // Both sides have the same routes, in the same order.
 pub type Comparison { pub readonly before: Side, pub readonly after: Side }

@@ -55,9 +55,26 @@ fn Candidate.bracket(self) -> Bracket {
   }
 }
 
+spec fn holds_lowest_meds(lowest: Map<Bracket, Med>, candidates: [Candidate]) -> Bool {
+  every each in candidates {
+    if was_accepted(each) {
+      lowest.get(each.bracket()) is some(med) and med <= each.route.med
+    }
+  }
+    and every bracket, med in lowest {
+      any each in candidates {
+        was_accepted(each) and each.bracket() == bracket and each.route.med == med
+      }
+    }
+}
+
 fn lowest_meds(candidates: [Candidate]) -> Map<Bracket, Med> {
+  claim holds_lowest_meds(result, candidates)
+
   var lowest = Map<Bracket, Med>()
-  for each in candidates {
+  for at, each in candidates {
+    invariant holds_lowest_meds(lowest, candidates[..at])
+
     if not each.is_accepted() { continue }
     edit med = lowest.get_or_insert(each.bracket(), each.route.med)
     med = min(med, each.route.med)
@@ -68,6 +85,29 @@ fn lowest_meds(candidates: [Candidate]) -> Map<Bracket, Med> {
 
 // What each of a destination's routes is ranked by, in the same order.
 pub fn entries(candidates: [Candidate]) -> List<Entry> {
+  claim result.size == candidates.size and every at, each in candidates {
+    result[at].is_accepted == was_accepted(each)
+      and result[at].preference == final(each).preference
+      and result[at].path_length == final(each).path.size
+      and result[at].med == each.route.med
+      and result[at].name == each.route.name
+  }
+
+  // The med that a route is told it lost to is a real rival's, and none of those has a lower one.
+  claim every at, each in candidates {
+    if was_accepted(each) {
+      any other in candidates {
+        competes_on_med(other, each) and other.route.med == result[at].lowest_med
+      }
+    }
+  }
+
+  claim every at, each in candidates {
+    every other in candidates {
+      if competes_on_med(other, each) { result[at].lowest_med <= other.route.med }
+    }
+  }
+
   // Most destinations have no meds, and needn't pay for a map of them.
   has_meds = candidates.any(each => each.route.med > 0)
   lowest = if has_meds { lowest_meds(candidates) } else { Map<Bracket, Med>() }
@@ -105,8 +145,12 @@ spec fn share_a_neighbor(a: Candidate, b: Candidate) -> Bool {
   if first.is_empty() { second.is_empty() } else { not second.is_empty() and first[0] == second[0] }
 }
 
+spec fn competes_on_med(a: Candidate, b: Candidate) -> Bool {
+  was_accepted(a) and are_level(a, b) and share_a_neighbor(a, b)
+}
+
 spec fn undercuts(a: Candidate, b: Candidate) -> Bool {
-  was_accepted(a) and are_level(a, b) and share_a_neighbor(a, b) and a.route.med < b.route.med
+  competes_on_med(a, b) and a.route.med < b.route.med
 }
 
 spec fn drops_out(all: [Candidate], candidate: Candidate) -> Bool {
@@ -119,6 +163,17 @@ spec fn is_no_worse(all: [Candidate], a: Candidate, b: Candidate) -> Bool {
   if not drops_out(all, a) { return drops_out(all, b) or a.route.name <= b.route.name }
   share_a_neighbor(a, b)
     and (a.route.med < b.route.med or (a.route.med == b.route.med and a.route.name <= b.route.name))
+}
+
+spec fn has_rival_meds(all: [Candidate]) -> Bool {
+  any a in all {
+    any b in all { share_a_neighbor(a, b) and a.route.med != b.route.med }
+  }
+}
+
+spec fn is_no_worse_without_meds(a: Candidate, b: Candidate) -> Bool {
+  outranks(final(a), final(b))
+    or (not outranks(final(b), final(a)) and a.route.name <= b.route.name)
 }
 
 // Whether two routes are still level when this comparison's turn comes.
@@ -201,6 +256,18 @@ pub fn decide(candidates: [Candidate]) -> Decision {
           and i != choice.winner
           and are_level_before(candidates, margin.criterion, candidates[choice.winner], each) {
         wins_by(candidates, margin.criterion, candidates[choice.winner], each)
+      }
+    }
+  }
+
+  // Unless one neighbor gives two different meds, the winner and the runner-up are those that
+  // there would be without meds, and the med is never said to have decided.
+  claim if result is :won(choice) and not has_rival_meds(candidates) {
+    choice.margin?.criterion != :med and every i, each in candidates {
+      if was_accepted(each) and i != choice.winner {
+        choice.margin is some(margin)
+          and is_no_worse_without_meds(candidates[choice.winner], each)
+          and is_no_worse_without_meds(candidates[margin.runner_up], each)
       }
     }
   }
