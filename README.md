@@ -85,13 +85,29 @@ first, and then by the old name and the new one in ASCII order. `--brief` prints
 A routes file has one route to a line, and `#` begins a comment.
 
     transit-a  203.0.113.0/24  preference 100  path 64496 64511  communities 64496:1 64496:2
+    east       203.0.113.0/24  preference 100  med 20  path 64496 64511
 
 A name can be used once for each destination, which is an IPv4 or IPv6 prefix. A preference is from
 0 to 4294967295. The path starts with the nearest network, and its numbers may begin with `AS`. The
 path and the communities may be left out.
 
-Among the accepted routes to the same prefix, the highest preference wins, then the shortest path,
-and then the name that's first in ASCII order. The order of the lines never changes the winner.
+A med (multi-exit discriminator) may come straight after the preference. It's from 0 to 4294967295,
+and is 0 if it's left out. Policies can't read or change it, and may use `med` as a name.
+
+The accepted routes to the same prefix are narrowed down in this order, until one is left:
+
+1. The highest preference.
+2. The shortest path.
+3. The lowest med from each neighbor. A route drops out if another that's still left has the same
+   neighbor and a lower med. Meds from different neighbors mean nothing.
+4. The name that's first in ASCII order.
+
+A route's neighbor is the first AS of its path as it arrived, before any policy ran. Routes that
+arrived with an empty path count as having one neighbor. The order of the lines never changes the
+winner.
+
+The runner-up is the best of the routes that were the last to go. So the med is only said to decide
+when it leaves a single route. A route can lose by med to one that then loses by name.
 
 ## The language
 
@@ -203,12 +219,17 @@ the right values from them, is only tested.
 - Each destination in the routes that were read is decided among all of its routes and no others,
   each as the policy left it. No two of them have the same name.
 - A winner was accepted, and no accepted route has a higher preference, or the same one and a shorter
-  path, or the same of both and an earlier name. There's a winner exactly when a route was accepted
-  and no evaluation failed.
-- There's a runner-up exactly when another route was accepted, and it's the best of those. The
-  comparison that's named is the one by which the winner beats it, and no rival needs a later one.
+  path. Of those with the same of both, none has the winner's neighbor and a lower med, and any with
+  an earlier name dropped out by med. There's a winner exactly when a route was accepted and no
+  evaluation failed.
+- There's a runner-up exactly when another route was accepted, and it's the best of those, where a
+  route that dropped out by med comes after one that's level with it and didn't. The comparison that's
+  named is the one by which the winner beats it, and no rival needs a later one.
+- Unless one neighbor gives two different meds for a destination, the med never decides, and the
+  winner and the runner-up go by preference, path length and name alone.
 
-These stop at the decision that's handed to the report. Putting it into words is only tested.
+These stop at the decision that's handed to the report. Putting it into words, and the comparison
+that each of the other routes is said to lose by, are only tested.
 
 **Checking**
 - No route is evaluated until the policies have passed the checker.
@@ -242,7 +263,8 @@ tested.
 - All that's printed, and every line that's cited. The whole output and the exit code are compared
   with a plain model's, on random policies in two files and routes to several destinations. Those have
   constants and parameters of every type, sets, patterns, `else if`, handlers and routes that fail.
-  That also tests that valid policies pass, and the operators' answers.
+  That also tests that valid policies pass, and the operators' answers. Some runs have routes that
+  all arrive tied, so that their meds matter.
 - The same for `compare`, with sides that differ by a small edit and sides that are unrelated. The
   comparison above is run as it's shown, and so is one of 900,000 routes. That this costs about two
   brief runs was measured by hand.
@@ -250,7 +272,7 @@ tested.
   at any position in a set.
 - That a constant can't be defined by itself, that constants and parameters can't share a name, that
   every way through a policy needs a verdict, and that what the checker passes can't crash.
-- Reading policy files and routes, with each kind of line ending.
+- Reading policy files, routes and their meds, with each kind of line ending.
 - That looking a route up in a large set is quick, even if the set includes a parameter.
 
 ### Checked at run time
