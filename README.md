@@ -202,61 +202,67 @@ much quicker as a set than with `|`.
 
 ### Proved, for every input
 
+The proofs start from the policies and routes as they were read, and stop before anything is put into
+words. Reading the files and the command line, all that's printed, and the exit code are only tested.
+
 **Rolling back**
 - After a policy declines, the route is exactly the one that was passed to it, and later conditions
   are tested on that route. The caller's earlier changes are left alone.
 - A change is marked as discarded exactly when a policy that was running at the time, at any depth,
   goes on to decline. So an accept or a reject discards nothing. The decline that a change names is
   the first such one.
-- Each change is among the route's steps once, in order. The final route is the original with just
-  the changes that are marked as kept, and its verdict and line are those of the last `accept`,
-  `reject` or `decline` among its steps.
+- Each change appears once in the route's steps, in order. The final route is the original with just
+  the changes that weren't discarded.
+- Unless a route fails, its verdict and that verdict's line come from the last `accept`, `reject` or
+  `decline` in its steps.
 
 These are about the steps that the evaluator records. That it runs the right statements, and gets
 the right values from them, is only tested.
 
 **Choosing the winner**
-- Each destination in the routes that were read is decided among all of its routes and no others,
-  each as the policy left it. No two of them have the same name.
-- A winner was accepted, and no accepted route has a higher preference, or the same one and a shorter
-  path. Of those with the same of both, none has the winner's neighbor and a lower med, and any with
-  an earlier name dropped out by med. There's a winner exactly when a route was accepted and no
-  evaluation failed.
-- There's a runner-up exactly when another route was accepted, and it's the best of those, where a
-  route that dropped out by med comes after one that's level with it and didn't. The comparison that's
-  named is the one by which the winner beats it, and no rival needs a later one.
-- Unless one neighbor gives two different meds for a destination, the med never decides, and the
-  winner and the runner-up go by preference, path length and name alone.
+- Each destination is decided among all of its routes and no others, each as the policy left it. No
+  two of them have the same name.
+- There's a winner exactly when a route was accepted and none failed.
+- The winner was accepted. No accepted route has a higher preference, or the same preference and a
+  shorter path.
+- No accepted route with the winner's preference and path length has the same neighbor and a lower
+  med. If such a tied route has an earlier name than the winner, it dropped out by med.
+- A winner has a runner-up exactly when another route was accepted. It's the best of the others, by
+  preference, path length, not having dropped out by med, the same neighbor's meds, and then name.
+  So it isn't always the route that would win if the winner were withdrawn.
+- The comparison that's said to decide is the one by which the winner beats the runner-up. No other
+  route is still tied with the winner after it.
+- If each neighbor's routes to a destination all have the same med, the med never decides, and the
+  winner and the runner-up go by preference, path length and name alone. A med that's left out is 0,
+  so it differs from `med 20`.
 
-These stop at the decision that's handed to the report. Putting it into words, and the comparison
-that each of the other routes is said to lose by, are only tested.
+The comparison that each of the remaining routes is said to lose by is only tested.
 
 **Checking**
 - No route is evaluated until the policies have passed the checker.
 - Policies that pass have no type error in any constant, assignment, condition or argument, in any
-  branch or handler, whether or not it can run. Each call names a policy, and has the arguments that
-  it takes. [src/validity.stet](src/validity.stet) has the rules.
-- No two of them have the same name, and no chain of calls leads back to where it began, even through
-  branches that never run.
-- An operator that's given values of types that it's allowed returns the type that the checker
-  expects, unless a number overflows.
+  branch or handler, whether or not it can run. Each call names a policy that exists, with the
+  arguments that it takes. [src/validity.stet](src/validity.stet) has the rules.
+- Among policies that pass, no two have the same name, and no chain of calls leads back to where it
+  began, even through branches that never run.
+- An operator that's given the types that it allows returns the type that the checker expects, unless
+  a number overflows.
 
-These start from the parsed files, and take the table of what each operator allows as given. They
-don't say that valid policies pass, or that working out their constant parts keeps their meaning.
+It's only tested that valid policies pass, and that each operator allows the types that are listed
+above. The checker also works out the constant parts of a policy in advance, and it's only tested that
+the policy then means the same.
 
 **Comparing**
 - A destination is unchanged exactly when no route to it fails, both sides accept the same routes, and
   any winner is the same and ends the same. Each other kind is given exactly when its row in the table
   is the first that fits.
-- Each destination in the routes that were read is counted once, under its own kind. Without
-  `--brief`, those that changed, and no others, are handed to the report, unless the output is lost.
+- Each destination is counted once, under its own kind. Without `--brief`, those that changed are
+  explained and no others, unless the output can't be written.
 - Each side is checked with just its own files. Its results for a destination come from running its
-  own outermost policy on all of the routes to it, with the evaluator and the choice that `run` uses.
-- The routes aren't parsed, and none is evaluated, until both sides have passed the checker.
+  own outermost policy on all of the routes to it, in the same way as `run` does.
+- No route is parsed or evaluated until both sides have passed the checker.
 
-These start from each side's list of files, and stop at what's handed to the report and the count of
-each kind. Which files go to which side, the pairs of winners, the text and the exit code are only
-tested.
+Which files go to which side, and the counts in the `moved from` lines, are only tested.
 
 ### Only tested
 
@@ -278,4 +284,4 @@ tested.
 ### Checked at run time
 
 That a preference stays in its range, that a number doesn't overflow, that nesting stays within its
-limits, and that policies which are refused for a circle get a message that describes one.
+limits, and that a message describes the circle whenever policies are refused for having one.
