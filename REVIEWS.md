@@ -74,3 +74,78 @@ to about 250 GB and 45 minutes. `ours - keep` does the same. `--brief` doesn't p
 5. **Should the runner-up be the route that would take over?** This is the first question in
    NOTES.md, and I saw it happen: `a` wins over `c` by name, but with `a` withdrawn it's `b` that
    wins. Someone who plans for a failed link by the runner-up would pick the wrong one.
+
+## 2027-01-06, at 484d0d4
+
+Two more bugs, both of speed. I found no wrong verdict, value, rollback or citation, and no panic.
+The code is the same as in the review above, whose bugs and questions still stand.
+
+### What I tried
+
+- Against my own model of the language: 4,000 pairs of random policy files on six routes each, with
+  constants and parameters of every type, nested calls and handlers. It checked each verdict, condition
+  and final route, each kept, discarded or unsettled change, the lines cited, and `compare`'s line for
+  each route. All agreed. 40,000 damaged copies of those files gave no panic.
+- By hand: odd command lines, a file name that isn't UTF-8, `<(…)` for every file, output that's full,
+  closed or non-blocking, 15 odd spellings of a prefix, an overflow behind `false and`, and a shared
+  file with different mistakes on each side.
+- Size: 1,500,000 shuffled prefixes in a set, a chain of 200,000 constants, 100,000 circles,
+  100,000 mistakes on one line, 2,000 `or`s, and 1,000 calls for each route.
+
+### Bugs
+
+Both use these files. The times are from a release build.
+
+    awk 'BEGIN { for (i = 0; i < 900000; i++)
+      printf "%d.%d.%d.0/24\n", 11 + i / 65536, i / 256 % 256, i % 256 }' > prefixes
+    sed 's/.*/r & preference 100/' prefixes > routes
+
+**1. A large set that subpolicies add to and pass on can take seconds for each route.**
+
+Input: `routepick run bogons seven --routes few --brief`, with:
+
+    { echo 'let bogons: prefix_set = {'; head -n 100000 prefixes | sed 's/$/,/'; echo '}'; } > bogons
+    chain() {
+      echo 'policy main { call p0(bogons, {10.0.0.0/8}) accept }'
+      for i in $(seq $1); do
+        echo "policy p$((i - 1))(s: prefix_set, t: prefix_set) { call p$i($2) decline }"
+      done
+      echo "policy p$1(s: prefix_set, t: prefix_set) { if destination in s { reject } decline }"
+    }
+    chain 7 '{s, t}, {t, s}' > seven
+    head -n 100 routes > few
+
+Right: under a second. `chain 6` makes the same set, and takes 0.2 s. README.md says that looking a
+route up in a large set is quick, "even if the set includes a parameter". Its warning about unlimited
+work names other cases: here each policy runs once, and the set never has over 100,001 members.
+
+Seen: 4 min 24 s for the 100 routes. A chain that only adds a small set at each call does it too, if
+it's longer. On 10,000 routes, `chain 64 '{s, t}, t'` takes 5 minutes, and `chain 63` takes 1.1 s.
+
+**2. Commenting out members of a set in a condition turns six seconds into five minutes.**
+
+Input: `routepick run commented --routes routes`, with:
+
+    { echo 'policy main { if destination in {'
+      head -n 20000 prefixes | sed 's/.*/  # &,/'
+      echo '192.0.2.0/24 } { reject } accept }'; } > commented
+
+Right: about 6 s, since a comment shouldn't cost anything for each route. That's what it takes with
+the comments deleted, or with the same commented set in a `let`.
+
+Seen: 4 min 48 s, though each route's line quotes just `if destination in { 192.0.2.0/24 }`.
+`--brief` isn't slowed.
+
+### For the owner to decide
+
+1. **Should one pipe be refused for two files?** With `--after /dev/stdin --routes /dev/stdin`, the
+   policy uses up the pipe, and the routes are empty. `compare` said `total 0` and exited with 0 for an
+   edit that rejects everything. A "no" to question 2 above would settle this too.
+2. **Is it all right that `--brief` needs memory for steps that it never prints?** 1,000 routes to one
+   destination, with 100 communities each, through 1,000 lines like `if 0:7 in communities { reject }`,
+   take 3.7 GB in `run --brief` and 7.4 GB in `compare --brief`. The files come to under 1 MB.
+3. **Should a lone CR at the start or end of a line be a mistake?** NOTES.md says that one "within a
+   line" is. `policy main {\n\r\r\r  accept\n}\n` passes, and the `accept` is cited as line 2, where an
+   editor that breaks at CR shows line 5. The verdict is right.
+4. **Should the routes be readable from a socket?** Some callers give a child a socket in place of a
+   pipe. `--routes /dev/stdin` then exits with 2 and a clear message, and `--routes -` is refused too.
