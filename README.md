@@ -18,7 +18,8 @@ The second prints [examples/explanation.txt](examples/explanation.txt), which ha
         import.policy:14    neighbor declines
 
 `--brief` leaves out each route's steps. `--policy NAME` chooses the outermost policy, which is
-otherwise `main`, and can't have parameters.
+otherwise `main`, and can't have parameters. A second `--routes` or `--policy` is refused, in `compare`
+too.
 
 | Exit code | Meaning |
 |-|-|

@@ -319,7 +319,8 @@ fn Mistakes.print(self) -> Int {
 }
 
 fn main() -> u8 {
-  command = cli.read<Command>("routepick") catch e { return cli.report(e) }
+  // If the last `--routes` simply won, a change to the others' routes would go unseen.
+  command = cli.read<Command>("routepick", reject_repeats: true) catch e { return cli.report(e) }
   var sources = Sources { files: [] }
   {
     match command {
