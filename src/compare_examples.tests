@@ -376,7 +376,7 @@ pub const all: List<Example> = [
       routepick: 2 mistakes, so no route was evaluated
       """,
   },
-  // With no routes, there are still totals.
+  // With no routes, there's nothing to compare.
   Example {
     command: "compare --before old --after new --routes routes",
     files: [
@@ -384,9 +384,7 @@ pub const all: List<Example> = [
       ("new", `policy main { reject }`),
       ("routes", `# none yet`),
     ],
-    exit_code: 0,
-    stdout: `
-      total 0, unknown 0, lost 0, gained 0, moved 0, altered 0, backups 0, unchanged 0
-      `,
+    exit_code: 2,
+    stderr: `routepick: "routes": there are no routes to compare`,
   },
 ]

@@ -284,6 +284,16 @@ test "a comparison needs both sides and the routes" with scenarios {
   expect done.exit_code == 2 and done.stdout == "" and done.stderr.contains("{missing} is needed")
 }
 
+test "a comparison of no routes is refused, but only if nothing else is wrong" with scenarios {
+  routes = each("", "\n \r\n", "\u{feff}# none yet\n")
+  files: List<(Str, Str)> = [("p", accepting), ("bad", "let"), ("r", routes)]
+  command = "compare --before p -r r{each("", " --brief")}"
+  expect result_of("{command} --after p", files)
+    == refusal(2, `routepick: "r": there are no routes to compare`)
+  expect result_of("{command} --after bad", files).exit_code == 1
+  expect result_of("{command} --after p -p edge", files).stderr.contains("no policy named `edge`")
+}
+
 const two_tables: List<(Text, Text)> = [
   ("old", "policy main \{ accept }\npolicy edge \{ reject }"),
   ("new", `policy main { if destination == 192.0.2.0/24 { reject } accept }`),

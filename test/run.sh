@@ -38,6 +38,12 @@ sed 's|/dev/stdin|routes.txt|g' out | diff shown -
 cat import.policy | expect_exit 5 "$PROGRAM" compare /dev/stdin $sides --routes routes.txt
 sed 's|/dev/stdin|import.policy|g' out | diff shown -
 
+# So if it's given twice, a policy uses it up, and that mustn't pass as no change.
+cat new-sets.policy |
+  expect_exit 2 "$PROGRAM" compare import.policy --before sets.policy --after /dev/stdin -r /dev/stdin
+expect_text err '"/dev/stdin": there are no routes'
+test ! -s out
+
 expect_exit 4 sh -c '"$PROGRAM" "$@" > /dev/full' sh $arguments
 expect_text err 'the output is incomplete'
 
