@@ -176,6 +176,9 @@ fn compare(common: [cli.File], options: Compare, edit listed: Sources) -> u8 {
       and identical(sides, (was, now))
   }
 
+  // There's no all-clear unless that was at least one route.
+  claim if succeeds { last route_file.parse returned parsed and not parsed.is_empty() }
+
   both = common.map(read)
   (before, after) = compile_both(
     Sources { files: both + options.before.map(read) },
