@@ -27,6 +27,8 @@
 10. A route never wins while an accepted route from the same neighbor has the same preference, the
     same path length and a lower med.
 11. A routes file that gives no med has exactly the output that it had before there were meds.
+12. `compare` exits with 0 only if it compared at least one route, and ignored no routes file that I
+    named.
 
 ## Other rules
 - A route that drops out by med is said to lose by med, whatever its name and the winner's neighbor.
@@ -62,5 +64,6 @@
   are read only once.
 - Both sides' mistakes are reported together, under headings that say which side has them. One that
   both have is reported and counted once.
-- A side that lacks the outermost policy is named, but only once neither side has a mistake.
+- A side that lacks the outermost policy is named, but only once neither side has a mistake. Both
+  come before the error that there are no routes to compare.
 - Comparing a full table of 900,000 routes costs about two brief runs at most.

@@ -25,7 +25,7 @@ too.
 |-|-|
 | 0 | All went well, even if no route was accepted. For `compare`, every destination is unchanged. |
 | 1 | The policies or the routes have mistakes, so no route was evaluated. |
-| 2 | The command line is wrong, or a file can't be read. |
+| 2 | The command line is wrong, a file can't be read, or `compare` has no routes. |
 | 3 | A route's evaluation failed, as when its preference went below 0. Its destination has no winner. |
 | 4 | The output couldn't be written. |
 | 5 | `compare` found a change, and no route failed. |
@@ -262,6 +262,7 @@ the policy then means the same.
 - Each side is checked with just its own files. Its results for a destination come from running its
   own outermost policy on all of the routes to it, in the same way as `run` does.
 - No route is parsed or evaluated until both sides have passed the checker.
+- A comparison never succeeds unless it had at least one route.
 
 Which files go to which side, and the counts in the `moved from` lines, are only tested.
 

@@ -177,7 +177,9 @@ fn compare(common: [cli.File], options: Compare, edit listed: Sources) -> u8 {
   }
 
   // There's no all-clear unless that was at least one route.
-  claim if succeeds { last route_file.parse returned parsed and not parsed.is_empty() }
+  claim if succeeds {
+    last route_file.parse returned parsed and not parsed.is_empty()
+  }
 
   both = common.map(read)
   (before, after) = compile_both(
@@ -188,6 +190,11 @@ fn compare(common: [cli.File], options: Compare, edit listed: Sources) -> u8 {
 
   listed.files = [read(options.routes)]
   groups = decision.by_destination(route_file.parse(0, listed.files[0].text))
+  if groups.is_empty() {
+    message = "\"{options.routes.text()}\": there are no routes to compare"
+    fail Stop { failure: :cannot_start, message }
+  }
+
   var found = Totals()
   print(add => {
     found = compare_all(listed, before, after, groups, options.brief, add)
