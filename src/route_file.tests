@@ -36,7 +36,7 @@ test "every wrong line is reported, at the word that's wrong" {
     "4 `4294967296` expected a preference from 0 to 4294967295",
     "5 `AS4294967296` expected `communities`, or an AS number from 0 to 4294967295",
     "6 `1:65536` expected a community from 0:0 to 65535:65535",
-    "7 `AS1` expected `path`, `communities` or the end of the line",
+    "7 `AS1` expected `med`, `path`, `communities` or the end of the line",
     "8 `10.0.0.0` expected a destination such as 192.0.2.0/24, with no host bits set",
   ]
 }
@@ -72,6 +72,11 @@ test "a med that's out of range, lacks its number or is out of place is a mistak
     "7 `med` expected `communities`, or an AS number from 0 to 4294967295",
     "8 `med` expected a community from 0:0 to 65535:65535",
   ]
+}
+
+test "a misspelled med is told what's expected" {
+  expect summary("a 192.0.2.0/24 preference 100 metric 5")
+    == ["1 `metric` expected `med`, `path`, `communities` or the end of the line"]
 }
 
 test "a name is used once for each destination, however that's spelled" {
