@@ -79,6 +79,14 @@ test "a misspelled med is told what's expected" {
     == ["1 `metric` expected `med`, `path`, `communities` or the end of the line"]
 }
 
+test "wherever a stray word is, the keywords that are expected are just those that would do" {
+  start = "a ::/0 preference 1 {each("", "med 0", "med 5")} {each("", "path", "path 1")} "
+    + each("", "communities", "communities 1:1")
+  (keyword, rest) = each(("preference", "1"), ("med", "1"), ("path", "1"), ("communities", "1:1"))
+  would_do = not summary("{start} {keyword} {rest}")[0].contains("expected")
+  expect summary("{start} stray")[0].contains("`{keyword}`") == would_do
+}
+
 test "a name is used once for each destination, however that's spelled" {
   expect summary("a ::/0 preference 1\na 0.0.0.0/0 preference 1\na 0::0/0 preference 2")
     == ["3 `a` line 1 already has a route named a to ::/0"]
