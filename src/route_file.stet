@@ -52,7 +52,8 @@ fn Line.read_route(edit self) -> Route {
   destination = @read("a destination such as 192.0.2.0/24, with no host bits set", parse_prefix)
   if not @eat("preference") { fail @expected("`preference`") }
   preference = @read("a preference from 0 to 4294967295", parse_u32)
-  med = if @eat("med") { @read("a med from 0 to 4294967295", parse_u32) } else { 0 }
+  has_med = @eat("med")
+  med = if has_med { @read("a med from 0 to 4294967295", parse_u32) } else { 0 }
 
   var path = List<Asn>(), communities = Set<Community>()
   if @eat("path") {
@@ -73,7 +74,9 @@ fn Line.read_route(edit self) -> Route {
   }
 
   if @word() != "" {
-    fail @expected("`path`, `communities` or the end of the line")
+    fail @expected(
+      "{if has_med { "" } else { "`med`, " }}`path`, `communities` or the end of the line"
+    )
   }
 
   Route { name, destination, med, attributes: Attributes { preference, path, communities }, span }
