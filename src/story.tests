@@ -76,3 +76,21 @@ test "a change isn't called kept if the evaluation failed" {
     p:1      [unsettled] preference = 0: 100 -> 0
     `
 }
+
+test "members that are commented out aren't quoted" {
+  text = `
+    policy main {
+      if destination in {
+        # 192.0.2.0/24,
+        # 203.0.113.0/24,
+        198.51.100.0/24 } { reject }
+      accept
+    }
+    `
+  expect story_of(text) == `
+    arrives  preference 100, path [AS1, AS2], communities {}
+    p:2      if destination in { 198.51.100.0/24 }: false (destination is 10.0.0.0/8)
+    p:6      main accepts
+    ends     preference 100, path [AS1, AS2], communities {}
+    `
+}
