@@ -87,7 +87,7 @@ fn perform(files: [cli.File], run: Run?, edit sources: Sources) {
     last route_file.parse returned parsed and identical(given, parsed)
   }
 
-  sources.files = files.map(read)
+  sources.files = files.map(file => read(file).indexed())
   program = checker.compile(sources.files)
   options = run else return print(add => add("No mistakes were found.\n"))
 

@@ -12,7 +12,8 @@ pub data Problem { span: Span, message: Text }
 // Every mistake that a stage found.
 pub data Problems { all: List<Problem> }
 
-pub data File { name: Text, text: Text }
+// A gap is the spaces and comments between two words. `long_gaps` has the end of each by its start.
+pub data File { name: Text, text: Text, long_gaps: Map<Size, Size> = Map() }
 pub data Sources { files: List<File> }
 
 // An editor may begin a new line at any of these, but the readers only do at LF.
@@ -38,6 +39,28 @@ pub fn check_line_ends(file: Size, text: Str) {
 const max_quote_bytes = 100
 const word_ends = ascii_set(" \t\r\n#")
 
+// A gap up to this size is quick enough to read through.
+const max_short_gap_bytes = 32
+
+// The same file with its long gaps found, so that quoting it needn't read them for every route.
+pub fn File.indexed(take self) -> File {
+  var long_gaps = Map<Size, Size>(), end = 0
+  while @text[end..].find_in(word_ends) is some(word_size) {
+    start = end + word_size
+    end = @gap_end(start)
+    if end - start > max_short_gap_bytes { long_gaps[start] = end }
+  }
+
+  File { ..self, long_gaps }
+}
+
+fn File.gap_end(self, start: Size) -> Size {
+  if @long_gaps.get(start) is some(end) { return end }
+  var rest = @text[start..].trim_start()
+  while rest.starts_with("#") { rest = rest[rest.find_or_end('\n')..].trim_start() }
+  @text.size - rest.size
+}
+
 pub fn Sources.cite(self, span: Span) -> Text {
   "{printf.replace_control_chars(@files[span.file].name)}:{span.line}"
 }
@@ -45,15 +68,15 @@ pub fn Sources.cite(self, span: Span) -> Text {
 // The span's text on one line, without its comments. This is called for every route, so it stops
 // reading once it has enough.
 pub fn Sources.quote(self, span: Span) -> Text {
-  var rest = @files[span.file].text[span.start..span.end], quoted = ""
-  while not rest.is_empty() {
+  file = @files[span.file]
+  var at = span.start, quoted = ""
+  while at < span.end {
     if quoted.size > max_quote_bytes { return "{shown(quoted.first_bytes(max_quote_bytes))}..." }
     if not quoted.is_empty() { quoted.add(" ") }
-    window = rest.first_bytes(max_quote_bytes + 1)
+    window = file.text[at..span.end].first_bytes(max_quote_bytes + 1)
     word = window[..window.find_in(word_ends) else window.size]
     quoted.add(word)
-    rest = rest[word.size..].trim_start()
-    while rest.starts_with("#") { rest = rest[rest.find_or_end('\n')..].trim_start() }
+    at = file.gap_end(at + word.size)
   }
 
   shown(quoted)

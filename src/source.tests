@@ -1,4 +1,4 @@
-fn one_file(text: Str) -> Sources { Sources { files: [File { name: "a", text }] } }
+fn one_file(text: Str) -> Sources { Sources { files: [File { name: "a", text }.indexed()] } }
 
 fn quote_all(text: Str) -> Text {
   one_file(text).quote(Span { file: 0, line: 1, start: 0, end: text.size })
@@ -9,6 +9,11 @@ test "a quote is one short line without comments" {
   expect quote_all("AS1, ".repeat(1000)) == "{"AS1, ".repeat(20)}..."
   expect quote_all("AS1,".repeat(1000)) == "{"AS1,".repeat(25)}..."
   expect quote_all("AS1,\n".repeat(1000)) == "{"AS1, ".repeat(20)}..."
+}
+
+test "a gap of any length is quoted as one space" {
+  gap = each(" ", "\r\n", "#\n", "\t# é # b\n").repeat(each(1..40))
+  expect quote_all("a{gap}b{gap}c") == "a b c"
 }
 
 test "a problem is underlined in its line" {

@@ -16,7 +16,7 @@ timeout 15 "$PROGRAM" run policy --routes routes > out
 test "$(grep -cF 'if destination in { 192.0.2.0/24 }: false' out)" = 100000
 
 # Each kind of filler goes between all the words of everything that's quoted. Only the line numbers
-# may differ for it.
+# may differ for it, and the width of their column.
 cat > plain <<'END'
 policy main { call f ( 1 , AS1 ) { on accept { preference += 1 } } accept }
 policy f ( n : number , a : asn ) {
@@ -29,7 +29,7 @@ head -n 20000 routes > few
 
 explain() {
   timeout 15 "$PROGRAM" run policy --routes few > out || { echo "too slow, or failed: $1"; exit 1; }
-  head -n 1000 out | sed 's/policy:[0-9]* */policy /g' > "$1.out"
+  head -n 1000 out | sed -E 's/policy:[0-9]+/policy/; s/^( +(arrives|policy|ends)) +/\1 /' > "$1.out"
 }
 
 cp plain policy
