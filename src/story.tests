@@ -2,10 +2,10 @@ import ./checker
 import ./route_file
 import ./source { File }
 
-fn story_of(text: Str) -> Text {
+fn story_of(text: Str, communities: Str = "") -> Text {
   sources = Sources { files: [File { name: "p", text }] }
   program = checker.compile(sources.files)
-  routes = route_file.parse(1, "r 10.0.0.0/8 preference 100 path 1 2")
+  routes = route_file.parse(1, "r 10.0.0.0/8 preference 100 path 1 2 communities {communities}")
   main = program.policies.get("main") else panic("no main")
   tell(sources, evaluator.evaluate(program, main, routes[0])).trim_end()
 }
@@ -93,4 +93,29 @@ test "members that are commented out aren't quoted" {
     p:6      main accepts
     ends     preference 100, path [AS1, AS2], communities {}
     `
+}
+
+// The communities from 1:1 to 1:count.
+fn members(count: Size) -> Text { List.filled_by(count, at => "1:{at + 1}").join(", ") }
+
+test "a condition leaves out a sum or a difference of more than 100 communities" {
+  text = "let ours: community_set = \{{members(101)}}\n" + `
+    policy main { call scrub(1:101) accept }
+    policy scrub(keep: community) {
+      if communities overlaps ours + keep { }
+      if communities overlaps ours - keep { }
+      if ours - communities == {} { reject }
+      accept
+    }
+    `
+  expect story_of(text, "9:9") == """
+    arrives  preference 100, path [AS1, AS2], communities \{9:9}
+    p:2      call scrub(1:101)
+    p:4        if communities overlaps ours + keep: false (communities is \{9:9})
+    p:5        if communities overlaps ours - keep: false (communities is \{9:9}; ours - keep is \{{members(100)}})
+    p:6        if ours - communities == \{}: false
+    p:7        scrub accepts
+    p:2      so main accepts
+    ends     preference 100, path [AS1, AS2], communities \{9:9}
+    """
 }
