@@ -146,6 +146,8 @@ fn facts(comparison: Term, variables: Variables) -> Text {
       return none
     }
 
+    is_sum = term.kind is :community_set and term.form is :binary(_, _, _)
+    if is_sum and model_values.items(value(term, variables)).size > 100 { return none }
     "{quoted(term.quote)} is {text}"
   })
 

@@ -119,3 +119,41 @@ test "a condition leaves out a sum or a difference of more than 100 communities"
     ends     preference 100, path [AS1, AS2], communities \{9:9}
     """
 }
+
+test "only its size decides whether a sum or a difference is shown, however it's made" {
+  (sum, extra) = each(
+    ("ours + new", 1),
+    ("ours + own", 0),
+    ("ours - own", -1),
+    ("ours - new", 0),
+    ("ours - own + own", 0),
+    ("(\{ours, new} - own)", 0),
+    ("communities + new", 1),
+    ("communities + ours", 0),
+    ("more - (more - communities)", 0),
+    ("ours + new - \{own, 1:2}", -1),
+  )
+  size = each(100, 101)
+  text = """
+    policy main \{ call f(1:1, 9:9) accept }
+    policy f(own: community, new: community) \{ if {sum} == \{} or 8:8 in {sum} \{} accept }
+    let ours: community_set = \{{members(size - extra)}}
+    let more: community_set = \{{members(300)}}
+    """
+  lines = story_of(text, members(size - extra).replace(",", "")).lines().map(line => "{line}")
+  shown = lines.filter(line => line.contains("({sum} is \{"))
+  expect shown.size == if size <= 100 { 2 } else { 0 }
+  for line in shown { expect line.cut_text(" is \{").1?.count(":") == size }
+}
+
+test "plain communities, changes and the route itself are shown whole at any size" {
+  text = `policy main { if communities != {} { communities += 1:201 } accept }`
+  (was, now) = ("\{{members(200)}}", "\{{members(201)}}")
+  expect story_of(text, members(200).replace(",", "")) == """
+    arrives  preference 100, path [AS1, AS2], communities {was}
+    p:1      if communities != \{}: true (communities is {was})
+    p:1      [kept] communities += 1:201: {was} -> {now}
+    p:1      main accepts
+    ends     preference 100, path [AS1, AS2], communities {now}
+    """
+}
