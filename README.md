@@ -21,6 +21,9 @@ The second prints [examples/explanation.txt](examples/explanation.txt), which ha
 otherwise `main`, and can't have parameters. A second `--routes` or `--policy` is refused, in `compare`
 too.
 
+A condition's line gives the values that it compared, but not a policy's own sets, or a sum or difference
+of communities that has more than 100 members. The route's own communities are always shown whole.
+
 | Exit code | Meaning |
 |-|-|
 | 0 | All went well, even if no route was accepted. For `compare`, every destination is unchanged. |

@@ -16,7 +16,14 @@ pub data Scope {
 
 // A test that a condition's answer rests on, and the values that it compared.
 pub data Reason { span: Span, holds: Bool, operands: List<Operand> }
-pub data Operand { span: Span, value: Value }
+
+// `is_sum` covers differences too.
+pub data Operand { span: Span, value: Value, is_sum: Bool }
+
+fn Operand.new(expression: Expression, take found: Value) -> Operand {
+  is_sum = expression.form is :binary(:plus | :minus, _, _)
+  Operand { span: expression.span, value: found, is_sum }
+}
 
 const checked = "the checker allowed these types"
 
@@ -67,8 +74,8 @@ pub fn Scope.test(self, condition: Expression, edit reasons: List<Reason>) -> Bo
       (a, b) = (@evaluate(left), @evaluate(right))
       holds = truth(apply(span, operator, a, b))
       var operands = List<Operand>()
-      if is_informative(left, a) { operands.push(Operand { span: left.span, value: a }) }
-      if is_informative(right, b) { operands.push(Operand { span: right.span, value: b }) }
+      if is_informative(left, a) { operands.push(Operand(left, a)) }
+      if is_informative(right, b) { operands.push(Operand(right, b)) }
       reasons.push(Reason { span, holds, operands })
       holds
     }

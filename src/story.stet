@@ -1,10 +1,13 @@
 // Tells what happened to one route, a step to a line, each with its place in the source.
 import unicode
-import ./conditions { Reason }
+import ./conditions { Operand, Reason }
 import ./evaluator { Evaluation, Step }
 import ./journal { Change, Rewrite }
 import ./route
 import ./source { Sources, Span }
+
+// A condition doesn't list a sum or a difference of communities that has more members than this.
+const max_listed = 100
 
 type Line { span: Span, depth: Size, text: Text }
 
@@ -63,11 +66,16 @@ fn test_lines(
 // The values that were compared, apart from those that are written out in the test.
 fn operands_text(sources: Sources, reason: Reason) -> Text {
   facts = reason.operands.filter_map(operand => {
+    if is_too_large(operand) { return none }
     (written, found) = (sources.quote(operand.span), try operand.value.text())
     if written == found { none } else { "{written} is {found}" }
   })
 
   if facts.is_empty() { "" } else { " ({facts.join("; ")})" }
+}
+
+fn is_too_large(operand: Operand) -> Bool {
+  operand.is_sum and operand.value is :community_set(set) and set.whole().members.size > max_listed
 }
 
 fn change_text(sources: Sources, evaluation: Evaluation, change: Change) -> Text {
