@@ -2,6 +2,7 @@
 part checker_spec
 
 import ./cycles { Node }
+import ./large_sets
 import ./parser
 import ./source { File, Problems }
 import ./syntax {
@@ -44,6 +45,7 @@ fn check(take declarations: Declarations) -> Program {
     fail Problems { all: problems.sorted_by(problem => (problem.span.file, problem.span.start)) }
   }
 
+  large_sets.cut(edit declarations.policies)
   Program { policies: Map.of(declarations.policies, policy => (policy.name.text, policy)) }
 }
 

@@ -25,7 +25,9 @@ pub fn CommunitySet.new(take members: Set<Community>) -> CommunitySet {
   CommunitySet { exceptions: members }
 }
 
-pub fn CommunitySet.set_origin(edit self, origin: Span) { @origin = origin }
+pub fn CommunitySet.with_origin(take self, origin: Span) -> CommunitySet {
+  CommunitySet { ..self, origin }
+}
 
 pub fn CommunitySet.has(self, community: Community) -> Bool {
   @is_in_blocks(community) != @exceptions.has(community)
@@ -63,7 +65,13 @@ pub fn CommunitySet.has_more_than(self, limit: Size) -> Bool {
   count > limit
 }
 
-pub fn CommunitySet.add_all(edit self, other: CommunitySet) { @put_all(other, true) }
+pub fn union(parts: [Frozen<CommunitySet>]) -> Frozen<CommunitySet> {
+  require not parts.is_empty()
+
+  var all = parts[0]
+  for part in parts[1..] { all.edit_value(set => set.put_all(part.value, true)) }
+  all
+}
 
 pub fn CommunitySet.minus(self, other: CommunitySet) -> CommunitySet {
   if @partition is none {

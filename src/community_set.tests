@@ -17,9 +17,7 @@ fn compare_with_plain_sets(seed: u64) {
   for _ in 0..12 {
     (a, b) = (rng.below(sets.size), rng.below(sets.size))
     if rng.below(2) == 0 {
-      var sum = sets[a].value
-      sum.add_all(sets[b].value)
-      sets.push(Frozen.of(sum))
+      sets.push(union([sets[a], sets[b]]))
       plain.push(plain[a].union(plain[b]))
     } else {
       sets.push(Frozen.of(sets[a].minus(sets[b].value)))

@@ -203,7 +203,7 @@ fn rewrite_of(span: Span, target: Attribute, new: Value) -> Rewrite {
       message: "the preference would be {number}, which isn't from 0 to 4294967295",
     })
     (:path, :path(path)) => :path(path)
-    (:communities, :community_set(communities)) => :communities(communities.whole().members)
+    (:communities, :community_set(communities)) => :communities(communities.members())
     else => panic("the checker matched the value's type to the attribute")
   }
 }

@@ -1,9 +1,10 @@
 // What each operator takes and gives. The checker uses `result_type`, and the evaluator `apply`.
+import ./community_set { CommunitySet }
 import ./pattern { Pattern }
 import ./route { Asn }
-import ./sets { AsnSet, CommunitySet, PrefixRange, PrefixSet }
+import ./sets { AsnSet, PrefixRange, PrefixSet }
 import ./union { Piece, Union }
-import ./value { Type, Value, of_communities, set_type, type_of }
+import ./value { Type, Value, set_type, type_of }
 
 pub table Binary | symbol: Str {
   equal          | "=="
@@ -83,16 +84,13 @@ pub fn Binary.apply(self, left: Value, right: Value) -> Value? {
     (:member, _, _) => :bool(try is_member(left, right))
     (:not_member, _, _) => :bool(not try is_member(left, right))
     (:overlaps, :path(path), :asn_set(set)) => :bool(path.any(asn => set.has(asn)))
-    (:overlaps, :community_set(a), :community_set(b)) =>
-      :bool(a.pieces.any(left_piece => b.pieces.any(piece => piece.overlaps(left_piece.value))))
+    (:overlaps, :community_set(a), :community_set(b)) => :bool(a.overlaps(b.value))
     (:matches, :path(path), :pattern(pattern)) => :bool(pattern.matches(path))
     (:plus, :number(a), :number(b)) => :number(a.checked_add(b) else fail Overflow {})
     (:minus, :number(a), :number(b)) => :number(a.checked_sub(b) else fail Overflow {})
-    (:plus, :community_set(_), _) => :community_set(try union_of([left, right], as_community_set))
-    (:minus, :community_set(set), :community(gone)) =>
-      of_communities(set.whole().members.filter(each => each != gone))
-    (:minus, :community_set(set), :community_set(gone)) =>
-      of_communities(set.whole().members.filter(each => not gone.has(each)))
+    (:plus, :community_set(_), _) => communities_of([left, right])
+    (:minus, :community_set(set), _) =>
+      :community_set(Frozen.of(set.minus((try as_community_set(right)).value)))
     (:minus, :path(path), :asn(gone)) => :path(path.filter(asn => asn != gone))
     (:minus, :path(path), :asn_set(gone)) => :path(path.filter(asn => not gone.has(asn)))
     else => none
@@ -107,7 +105,7 @@ fn is_equal(left: Value, right: Value) -> Bool? {
     (:community(a), :community(b)) => a == b
     (:prefix(a), :prefix(b)) => a == b
     (:path(a), :path(b)) => a == b
-    (:community_set(a), :community_set(b)) => a.whole().members == b.whole().members
+    (:community_set(a), :community_set(b)) => a.equals(b.value)
     else => none
   }
 }
@@ -157,9 +155,9 @@ fn as_asn_set(value: Value) -> Union<AsnSet>? {
   }
 }
 
-fn as_community_set(value: Value) -> Union<CommunitySet>? {
+fn as_community_set(value: Value) -> Frozen<CommunitySet>? {
   match value {
-    :community(community) => Union.single(CommunitySet { members: Set.of([community]) })
+    :community(community) => Frozen.of(CommunitySet(Set.of([community])))
     :community_set(set) => set
     else => none
   }
@@ -197,7 +195,7 @@ pub fn Gather.apply(self, parts: [Value]) -> Value? {
 
   match (self, set_type(type_of(parts[0]))) {
     (:set, some(:asn_set)) => :asn_set(try union_of(parts, as_asn_set))
-    (:set, some(:community_set)) => :community_set(try union_of(parts, as_community_set))
+    (:set, some(:community_set)) => communities_of(parts)
     (:set, some(:prefix_set)) => :prefix_set(try union_of(parts, as_prefix_set))
     (:set, _) => none
     (:path, _) => path_of(parts)
@@ -210,6 +208,12 @@ fn union_of<P: Piece>(parts: [Value], as_set: fn(Value) -> Union<P>?) -> Union<P
   var all = List<Union<P>>()
   for part in parts { all.push(try as_set(part)) }
   Union.of(all)
+}
+
+fn communities_of(parts: [Value]) -> Value? {
+  var all = List<Frozen<CommunitySet>>()
+  for part in parts { all.push(try as_community_set(part)) }
+  :community_set(community_set.union(all))
 }
 
 fn path_of(parts: [Value]) -> Value? {

@@ -1,5 +1,5 @@
 fn tags(lows: [u16]) -> Value {
-  of_communities(Set.of(lows.map(low => route.Community { high: 1, low })))
+  value.of_communities(Set.of(lows.map(low => route.Community { high: 1, low })))
 }
 
 fn shown(value: Value?) -> Text? { (try value).text() }

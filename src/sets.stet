@@ -1,7 +1,7 @@
-// The pieces that a policy's sets are made of. Those of AS numbers and of prefixes are written as
+// The pieces that a policy's sets of AS numbers and of prefixes are made of. They're written as
 // ranges, and can be far too large to list.
 import addr
-import ./route { Asn, Community }
+import ./route { Asn }
 import ./union { Piece }
 
 pub data AsnRange { first: Asn, last: Asn } where first <= last
@@ -74,22 +74,4 @@ pub PrefixSet is Piece {
   fn merge(pieces: [Frozen<PrefixSet>]) -> PrefixSet {
     PrefixSet(pieces.flat_map(piece => piece.ranges()))
   }
-}
-
-pub data CommunitySet { members: Set<Community> }
-
-pub CommunitySet is Piece {
-  fn has(self, community: Community) -> Bool { @members.has(community) }
-
-  fn merge(pieces: [Frozen<CommunitySet>]) -> CommunitySet {
-    var members = Set<Community>()
-    for piece in pieces { members.add_all(piece.members) }
-    CommunitySet { members }
-  }
-}
-
-// This goes through the smaller of the two.
-pub fn CommunitySet.overlaps(self, other: CommunitySet) -> Bool {
-  if other.members.size < @members.size { return other.overlaps(self) }
-  @members.any(each => other.members.has(each))
 }

@@ -75,7 +75,7 @@ fn operands_text(sources: Sources, reason: Reason) -> Text {
 }
 
 fn is_too_large(operand: Operand) -> Bool {
-  operand.is_sum and operand.value is :community_set(set) and set.whole().members.size > max_listed
+  operand.is_sum and operand.value is :community_set(set) and set.has_more_than(max_listed)
 }
 
 fn change_text(sources: Sources, evaluation: Evaluation, change: Change) -> Text {

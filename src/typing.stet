@@ -86,7 +86,7 @@ pub fn Typer.infer(edit self, edit expression: Expression, hint: Type? = none) -
   }
 
   if known is some(constant) {
-    expression.form = :literal(constant.merged())
+    expression.form = :literal(constant.as_constant(span))
   } else if edit expression.form is :gather(:set, members) {
     merge_literals(span, edit members)
   }
@@ -100,7 +100,7 @@ fn merge_literals(span: Span, edit members: List<Expression>) {
   if known.is_empty() { return }
   set = Gather.set.apply(known) else panic("the members have been found to agree")
   members.retain(member => member.form is not :literal(_))
-  members.push(Expression { span, height: 1, form: :literal(set.merged()) })
+  members.push(Expression { span, height: 1, form: :literal(set.as_constant(span)) })
 }
 
 fn Typer.infer_name(edit self, span: Span, name: Str) -> Type? {

@@ -1,8 +1,10 @@
 // The policy language's types and values.
 import addr
+import ./community_set { CommunitySet }
 import ./pattern { Pattern }
 import ./route { Asn, Community }
-import ./sets { AsnSet, CommunitySet, PrefixSet }
+import ./sets { AsnSet, PrefixSet }
+import ./source { Span }
 import ./union { Union }
 
 // A type is written by its name. `noun` is for messages.
@@ -29,7 +31,7 @@ pub type Value =
   | path(List<Asn>)
   | pattern(Frozen<Pattern>)
   | asn_set(Union<AsnSet>)
-  | community_set(Union<CommunitySet>)
+  | community_set(Frozen<CommunitySet>)
   | prefix_set(Union<PrefixSet>)
 
 pub fn type_of(value: Value) -> Type {
@@ -65,14 +67,16 @@ pub fn empty_set(set: Type) -> Value? {
 }
 
 pub fn of_communities(take members: Set<Community>) -> Value {
-  :community_set(Union.single(CommunitySet { members }))
+  :community_set(Frozen.of(CommunitySet(members)))
 }
 
-// The same value, with a set in one piece.
-pub fn Value.merged(take self) -> Value {
+// The same value, as that of the constant expression at `span`. A set is put in one piece, or told
+// where it was first made.
+pub fn Value.as_constant(take self, span: Span) -> Value {
   match self {
     :asn_set(set) => :asn_set(set.merged())
-    :community_set(set) => :community_set(set.merged())
+    :community_set(set) if set.origin is none =>
+      :community_set(Frozen.of(set.into_owned().with_origin(span)))
     :prefix_set(set) => :prefix_set(set.merged())
     else => self
   }
@@ -87,7 +91,7 @@ pub fn Value.text(self) -> Text? {
     :community(community) => community.text()
     :prefix(prefix) => "{prefix}"
     :path(path) => route.path_text(path)
-    :community_set(set) => route.communities_text(set.whole().members)
+    :community_set(set) => route.communities_text(set.members())
     :pattern(_) | :asn_set(_) | :prefix_set(_) => none
   }
 }

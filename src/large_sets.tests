@@ -1,0 +1,47 @@
+import ./checker { Program }
+import ./evaluator
+import ./route_file
+import ./source { File }
+
+// A set of the communities from 1:start up to, but not including, 1:end.
+fn written(start: Int, end: Int) -> Text {
+  "\{{List.filled_by(end - start, at => "1:{start + at}").join(", ")}}"
+}
+
+fn compiled(statements: Str) -> (Program, Policy) {
+  text = """
+    let low: community_set = {written(0, 40)}
+    let high: community_set = {written(20, 60)}
+    let more: community_set = low + 1:40
+    policy main \{ {statements} accept }
+    policy f(given: community_set) \{ accept }
+    """
+  program = checker.compile([File { name: "p", text }])
+  (program, program.policies.get("main") else panic("it's declared"))
+}
+
+test "a large constant isn't mistaken for one that it was made from" {
+  (set, start, end) = each(
+    ("\{low}", 0, 40),
+    ("more", 0, 41),
+    ("low - 1:0", 1, 40),
+    ("\{low, communities, high} - 9:9", 0, 60),
+    ("more - communities - low", 40, 41),
+  )
+  (program, main) = compiled("communities = {set} if communities == low \{}")
+  routes = route_file.parse(1, "r ::/0 preference 1 communities 9:9")
+  ended = evaluator.evaluate(program, main, routes[0]).journal.current
+  expect ended.text().ends_with(" communities {written(start, end)}")
+}
+
+// One that was missed would give the right answers, but slowly.
+test "a set is found wherever it's used" {
+  var main = compiled(`
+    if not (preference > 0 and 1:1 in {low, communities}) { communities = low }
+    else if low overlaps communities {}
+    else { call f(low) { on accept { communities -= low } } }
+    `).1
+  var count = 0
+  each_set(edit main.body, (edit _set) => { count += 1 })
+  expect count == 5
+}
