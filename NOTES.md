@@ -1,12 +1,7 @@
 # Notes
 
 ## Open questions about the spec
-- Should the runner-up be the route that would win if the winner were withdrawn? With meds, that can
-  clash with rule 3. Say `a` and `b` share a neighbor, `a` has the lower med, and `c` is from another.
-  `b` drops out, and `a` beats `c` by name, but without `a` it's `b` that would win. For now rule 3
-  prevails: the runner-up is `c`, by name.
-- Should `loses by med: 10 is lower than 20` name the route that has the 10? It needn't be the winner.
-  For now it doesn't, since the owner gave those exact words.
+None.
 
 ## Rules that must always hold
 1. A subpolicy that declines leaves no mark. I get back the route that I passed in, even if deeper
@@ -26,16 +21,19 @@
 9. If either side has a mistake anywhere, no route is evaluated.
 10. A route never wins while an accepted route from the same neighbor has the same preference, the
     same path length and a lower med.
-11. A routes file that gives no med has exactly the output that it had before there were meds.
+11. If a routes file gives no med, its routes are decided and explained exactly as they would be if
+    there were no such thing.
 12. `compare` exits with 0 only if it compared at least one route, and ignored no routes file that I
     named.
+13. A route's time and output don't grow with comments, or with the size of a set that I test or strip
+    after adding or removing a few members.
 
 ## Other rules
 - A route that drops out by med is said to lose by med, whatever its name and the winner's neighbor.
   The lower med that's quoted is the lowest among its own neighbor's accepted routes that are level
-  with it.
-- If the name decides, the runner-up is the next by name of those that didn't drop out by med.
-  Otherwise it's the route that would win without the winner.
+  with it. The route that has it isn't named.
+- If the name decides, the runner-up is the next by name of those that didn't drop out by med, and
+  needn't be the route that would take over. Otherwise it's the one that would win without the winner.
 - An empty path's neighbor is none of the ASes, not even AS0.
 - A reject rolls nothing back, so a caller that carries on after `on reject` sees the subpolicy's
   changes.
@@ -58,8 +56,11 @@
   evaluation fails if its calls and blocks together go more than 1,000 deep. Both protect the stack.
 - Destinations are explained in the order that they first appear, and so are their routes.
 - Quoted source is cut off after about 100 bytes.
-- Files are UTF-8, and may have a byte-order mark. Lines end with LF or CR LF. Any other line break
-  within a line, such as a lone CR, is a mistake, even in a comment.
+- Files are UTF-8, and may have a byte-order mark. Lines end with LF or CR LF, though the last needs
+  neither. A lone CR at either end of a line is just a space. Within a line, that or any other line
+  break is a mistake, even in a comment.
+- A file may be a pipe, but a socket needn't be read.
+- After a route's preference, a stray word's message lists `med` too, unless one has been given.
 - In a comparison, a side's files are the plain ones and then its own. The plain ones and the routes
   are read only once.
 - Both sides' mistakes are reported together, under headings that say which side has them. One that

@@ -146,10 +146,6 @@ begins a comment, and line breaks mean nothing.
 **A decline rolls back** every change since its policy was called, including those of deeper policies
 that accepted. If the outermost policy declines, the route isn't accepted.
 
-**The work for one route has no limit,** so take care with policies that you didn't write. 22 policies
-that each call the next twice take 1.8 GB, and each further one doubles that. Patterns that each use
-the last twice, and a repeated `prepend path`, double in the same way.
-
 ### Types
 
 | Type | Values |
@@ -201,6 +197,23 @@ A pattern has to match the **whole** path, and works on whole AS numbers.
 So `/AS1 .*/` was learned from AS1, `/.* AS1/` began there, and `//` is the empty path. `..` always
 makes a range, even with spaces around it, so any two ASes are written `. .`. A long list of ASes is
 much quicker as a set than with `|`.
+
+## Limits
+
+- **A file that's cut short can pass,** if what's left is valid. `compare` refuses a file with no
+  routes, but can't tell that some are missing, so check that the command which fed it succeeded.
+- **The work for one route has no limit,** so take care with policies that you didn't write. 22 policies
+  that each call the next twice take 1.8 GB, and each further one doubles that. Patterns that each use
+  the last twice, and a repeated `prepend path`, double in the same way.
+- **Each set that includes a large constant set costs its size,** in time and memory, once, when the
+  policies are checked. So if many policies test `destination in {bogons, 192.0.2.0/24}`, use `or`.
+- **A large set of prefixes or ASes that's joined again through many calls gets slow.** Once it's made
+  of more than 64 parts, it's rebuilt for every route. That takes 64 calls that each pass on `{s, t}`,
+  or just seven if each joins two sets that were both joined by the last. Sets of communities don't
+  have this limit.
+- **`--brief` holds all of one destination's steps in memory,** though it prints none of them. 1,000
+  routes to one destination, with 100 communities each, through 1,000 conditions take about 4 GB, and
+  twice that in `compare`.
 
 ## What's proved and what's tested
 
@@ -285,6 +298,10 @@ Which files go to which side, and the counts in the `moved from` lines, are only
   every way through a policy needs a verdict, and that what the checker passes can't crash.
 - Reading policy files, routes and their meds, with each kind of line ending.
 - That looking a route up in a large set is quick, even if the set includes a parameter.
+- That a large set of communities is as quick to test, compare or strip after a few are added or
+  removed, that it gives a plain set's answers, and when a condition leaves it out.
+- That comments don't slow a run.
+- That a second `--routes` or `--policy` is refused.
 
 ### Checked at run time
 
