@@ -1,13 +1,5 @@
 // The owner's examples of comparisons.
-
-// Each file has its name and its text. That and the output leave out their last line break.
-pub data Example {
-  command: Text,
-  files: List<(Text, Text)>,
-  exit_code: u8,
-  stdout: Text = "",
-  stderr: Text = "",
-}
+import ./example { Example }
 
 pub const all: List<Example> = [
   // A file that both sides share, and a winner that moves.

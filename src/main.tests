@@ -1,6 +1,8 @@
 // These tests run the real main on a simulated machine.
 import server/scenarios { CommandResult, run_command, start_command, write_file }
 import ./compare_examples
+import ./example { Example }
+import ./language_examples
 import ./med_examples
 import ./random_cases
 
@@ -332,7 +334,7 @@ fn as_lines(text: Str) -> Text {
   if text.is_empty() { "" } else { "{text}\n" }
 }
 
-fn expect_example(example: compare_examples.Example) {
+fn expect_example(example: Example) {
   scenarios.run(main, autostart: false, () => {
     for (name, text) in example.files { write_file(name, as_lines(text)) }
     expect run_command(example.command) == CommandResult {
@@ -341,6 +343,10 @@ fn expect_example(example: compare_examples.Example) {
       stderr: as_lines(example.stderr),
     }
   })
+}
+
+test "the owner's examples of the language come out to the letter" with scenarios {
+  expect_example(language_examples.all[each(0..language_examples.all.size)])
 }
 
 test "the owner's comparisons come out to the letter" with scenarios {

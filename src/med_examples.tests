@@ -1,5 +1,5 @@
 // The owner's examples of ties that are broken by med.
-import ./compare_examples { Example }
+import ./example { Example }
 
 pub const all: List<Example> = [
   // Two links to one neighbor.
