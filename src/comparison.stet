@@ -1,62 +1,29 @@
 // Says how the routes to one destination fare before and after a change to the policies.
 import ./checker { Program }
-import ./decision { Candidate, Decision, final, was_accepted }
-import ./evaluator
+import ./contest { Contest }
+import ./decision { final, was_accepted }
 import ./route { Route }
 import ./source { Sources }
 import ./syntax { Policy }
 
 // One side's policy files, what they declare, and the outermost policy.
-pub data Version { sources: Sources, program: Program, policy: Policy }
-
-// What one side makes of the routes to a destination.
-pub type Side { pub readonly candidates: List<Candidate>, pub readonly outcome: Decision }
-  claim decision.decide(@candidates) returns _ and @outcome == decision.decide(@candidates)
+pub data Side { sources: Sources, program: Program, policy: Policy }
 
 // Both sides have the same routes, in the same order.
-pub type Comparison { pub readonly before: Side, pub readonly after: Side }
+pub type Comparison { pub readonly before: Contest, pub readonly after: Contest }
   where before.candidates.size == after.candidates.size
 
 // A destination gets the first of these that fits.
 pub type Kind = unknown | lost | gained | moved | altered | backups | unchanged
 
-// Whether this is what `run` makes of the routes, with this version alone.
-pub spec fn Side.is_run_of(self, version: Version, routes: [Route]) -> Bool {
-  @candidates.size == routes.size and every at, each in @candidates {
-    identical(each.route, routes[at])
-      and identical(
-        each.evaluation,
-        evaluator.evaluate(version.program, version.policy, each.route),
-      )
+pub fn Comparison.new(before: Side, after: Side, routes: [Route]) -> Comparison {
+  claim result.before.is_run_of(before.program, before.policy, routes)
+    and result.after.is_run_of(after.program, after.policy, routes)
+
+  Comparison {
+    before: Contest(before.program, before.policy, routes),
+    after: Contest(after.program, after.policy, routes),
   }
-}
-
-spec fn Side.has_failure(self) -> Bool {
-  @candidates.any(each => each.evaluation.outcome is :failed(_))
-}
-
-spec fn Side.accepts_any(self) -> Bool { @candidates.any(each => was_accepted(each)) }
-
-spec fn Side.winner(self) -> Size? {
-  if @outcome is :won(choice) { choice.winner } else { none }
-}
-
-fn Side.new(version: Version, routes: [Route]) -> Side {
-  claim result.is_run_of(version, routes)
-
-  candidates = routes.map(each => Candidate {
-    route: each,
-    evaluation: evaluator.evaluate(version.program, version.policy, each),
-  })
-
-  outcome = decision.decide(candidates)
-  Side { candidates, outcome }
-}
-
-pub fn Comparison.new(before: Version, after: Version, routes: [Route]) -> Comparison {
-  claim result.before.is_run_of(before, routes) and result.after.is_run_of(after, routes)
-
-  Comparison { before: Side(before, routes), after: Side(after, routes) }
 }
 
 pub fn Comparison.kind(self) -> Kind {

@@ -1,4 +1,4 @@
-import ./fixtures { version }
+import ./fixtures { side }
 import ./route_file
 
 const routes_text = `
@@ -7,7 +7,7 @@ const routes_text = `
   `
 
 fn kind_of(before: Str, after: Str) -> Kind {
-  Comparison(version(before), version(after), route_file.parse(0, routes_text)).kind()
+  Comparison(side(before), side(after), route_file.parse(0, routes_text)).kind()
 }
 
 test "a route that fails on either side makes it unknown, whatever else happens" {

@@ -1,6 +1,7 @@
 // Explains how one destination differs between the two sides of a comparison.
 import addr
-import ./comparison { Comparison, Side }
+import ./comparison { Comparison }
+import ./contest { Contest }
 import ./decision { Candidate }
 import ./journal { Rewrite }
 import ./report
@@ -21,14 +22,14 @@ pub fn explain(files: Files, destination: addr.Net, compared: Comparison) -> Tex
   text + "\n"
 }
 
-fn summary(side: Side) -> Text {
-  choice = match side.outcome {
+fn summary(decided: Contest) -> Text {
+  choice = match decided.outcome {
     :won(found) => found
     :none_accepted => return "no route was accepted"
     :unknown => return "no winner can be named"
   }
 
-  entries = decision.entries(side.candidates)
+  entries = decision.entries(decided.candidates)
   winner = entries[choice.winner]
   margin = choice.margin else return "{winner.name} wins alone"
   rival = entries[margin.runner_up]

@@ -1,4 +1,4 @@
-import ./fixtures { version }
+import ./fixtures { side }
 import ./route_file
 import ./source { File }
 
@@ -8,7 +8,7 @@ const routes_text = `
   `
 
 fn explained(old_text: Str, new_text: Str) -> Text {
-  (before, after) = (version(old_text, "old"), version(new_text, "new"))
+  (before, after) = (side(old_text, "old"), side(new_text, "new"))
   routes = route_file.parse(0, routes_text)
   listed = Sources { files: [File { name: "r", text: routes_text }] }
   files = Files { before: before.sources, after: after.sources, routes: listed }

@@ -1,8 +1,7 @@
 // However a policy is damaged, it's either refused with a message or runs without a panic.
 import random
 import ./checker
-import ./decision { Candidate }
-import ./evaluator
+import ./contest { Contest }
 import ./report
 import ./route_file
 import ./source { File, Sources }
@@ -42,9 +41,7 @@ fn try_out(text: Str) -> Bool {
 
   policy = program.policies.get("main") else return true
   routes = route_file.parse(1, routes_text)
-  candidates =
-    routes.map(route => Candidate { route, evaluation: evaluator.evaluate(program, policy, route) })
-  _ = report.explain(sources, routes[0].destination, candidates, decision.decide(candidates), false)
+  _ = report.explain(sources, routes[0].destination, Contest(program, policy, routes), false)
   true
 }
 

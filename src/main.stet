@@ -8,9 +8,10 @@ import cli
 import io
 import system
 import ./checker { Program }
-import ./comparison { Comparison, Kind, Version }
+import ./comparison { Comparison, Kind, Side }
 import ./comparison_report
-import ./decision { Candidate }
+import ./contest { Contest }
+import ./decision
 import ./evaluator
 import ./report
 import ./route { Route }
@@ -123,12 +124,9 @@ fn explain_all(
 ) {
   // What's explained for a destination is the decision among all of its routes and no others, each
   // as the policy left it.
-  claim before report.explain(_, destination, candidates, outcome, _) {
-    identical(candidates.map(each => each.route), decision.routes_to(destination, old routes))
-      and outcome == decision.decide(candidates)
-      and every each in candidates {
-        identical(each.evaluation, evaluator.evaluate(program, policy, each.route))
-      }
+  claim before report.explain(_, destination, decided, _) {
+    decided.is_run_of(program, policy, decision.routes_to(destination, old routes))
+      and decided.outcome == decision.decide(decided.candidates)
   }
 
   // No destination is left out, even if a route fails, unless the output is lost.
@@ -141,14 +139,9 @@ fn explain_all(
   print(add => {
     if groups.is_empty() { add("There are no routes.\n") }
     for destination, group in groups {
-      candidates = group.map(each => Candidate {
-        route: each,
-        evaluation: evaluator.evaluate(program, policy, each),
-      })
-
-      outcome = decision.decide(candidates)
-      if outcome is :unknown { undecided += 1 }
-      add(separator + report.explain(sources, destination, candidates, outcome, is_brief))
+      decided = Contest(program, policy, group)
+      if decided.outcome is :unknown { undecided += 1 }
+      add(separator + report.explain(sources, destination, decided, is_brief))
       separator = "\n"
     }
   })
@@ -204,7 +197,7 @@ fn compare(common: [cli.File], options: Compare, edit listed: Sources) -> u8 {
   if found.count(:unchanged) == found.total() { 0 } else { changed_exit_code }
 }
 
-fn compile_both(take before: Sources, take after: Sources, name: Str) -> (Version, Version) {
+fn compile_both(take before: Sources, take after: Sources, name: Str) -> (Side, Side) {
   // Each side passed the checker with its own files alone.
   claim if succeeds {
     is_compiled(result.0, old before, name) and is_compiled(result.1, old after, name)
@@ -214,10 +207,10 @@ fn compile_both(take before: Sources, take after: Sources, name: Str) -> (Versio
   was = compile_side(before, edit found.before)
   now = compile_side(after, edit found.after)
   (some(old_program), some(new_program)) = (was, now) else fail found
-  (version("before", before, old_program, name), version("after", after, new_program, name))
+  (side("before", before, old_program, name), side("after", after, new_program, name))
 }
 
-spec fn is_compiled(side: Version, sources: Sources, name: Str) -> Bool {
+spec fn is_compiled(side: Side, sources: Sources, name: Str) -> Bool {
   identical(side.sources, sources)
     and checker.compile(sources.files) returns program
     and identical(side.program, program)
@@ -233,16 +226,16 @@ fn compile_side(sources: Sources, edit described: List<Text>) -> Program? {
   }
 }
 
-fn version(side: Str, take sources: Sources, take program: Program, name: Str) -> Version {
-  policy = outermost(program, name) catch e { fail Stop { ..e, message: "{side}: {e.message}" } }
-  Version { sources, program, policy }
+fn side(label: Str, take sources: Sources, take program: Program, name: Str) -> Side {
+  policy = outermost(program, name) catch e { fail Stop { ..e, message: "{label}: {e.message}" } }
+  Side { sources, program, policy }
 }
 
 // Like `explain_all`, it holds only one destination's traces at a time.
 fn compare_all(
   listed: Sources,
-  before: Version,
-  after: Version,
+  before: Side,
+  after: Side,
   groups: Map<addr.Net, List<Route>>,
   is_brief: Bool,
   add: fn([u8]) fails io.Error,
@@ -258,8 +251,8 @@ fn compare_all(
   // What's explained for a destination is each side's own run on its routes, and it has changed.
   claim before comparison_report.explain(_, destination, compared) {
     groups.get(destination) is some(group)
-      and compared.before.is_run_of(before, group)
-      and compared.after.is_run_of(after, group)
+      and compared.before.is_run_of(before.program, before.policy, group)
+      and compared.after.is_run_of(after.program, after.policy, group)
       and compared.kind() is not :unchanged
   }
 
@@ -292,7 +285,7 @@ fn compare_all(
 }
 
 // Only claims use this. It's optional so that a proof can read a call that doesn't return as none.
-fn kind_of(before: Version, after: Version, routes: [Route]) -> Kind? {
+fn kind_of(before: Side, after: Side, routes: [Route]) -> Kind? {
   Comparison(before, after, routes).kind()
 }
 

@@ -1,24 +1,20 @@
 // Explains the decision for one destination.
 import addr
+import ./contest { Contest }
 import ./decision { Candidate, Decision }
 import ./ranking { Choice, Criterion, Entry }
 import ./source { Sources }
 import ./story
 
 // With `is_brief`, each route gets one line and not its whole story.
-pub fn explain(
-  sources: Sources,
-  destination: addr.Net,
-  candidates: [Candidate],
-  outcome: Decision,
-  is_brief: Bool,
-) -> Text {
+pub fn explain(sources: Sources, destination: addr.Net, decided: Contest, is_brief: Bool) -> Text {
+  candidates = decided.candidates
   entries = decision.entries(candidates)
-  var text = "{destination}: {summary(sources, candidates, entries, outcome)}"
+  var text = "{destination}: {summary(sources, candidates, entries, decided.outcome)}"
   for at, candidate in candidates {
     if not is_brief { text.add("\n") }
     text.add("  {candidate.route.name} ({sources.cite(candidate.route.span)}) ")
-    text.add("{standing(sources, candidate, entries, at, outcome)}\n")
+    text.add("{standing(sources, candidate, entries, at, decided.outcome)}\n")
     if is_brief { continue }
     for line in story.tell(sources, candidate.evaluation).lines() { text.add("    {line}\n") }
   }

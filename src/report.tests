@@ -1,5 +1,4 @@
 import ./checker
-import ./evaluator
 import ./route_file
 import ./source { File }
 
@@ -22,10 +21,7 @@ fn brief(lines: [Str]) -> Text {
   program = checker.compile(sources.files[..1])
   main = program.policies.get("main") else panic("no main")
   routes = route_file.parse(1, text)
-  candidates =
-    routes.map(route => Candidate { route, evaluation: evaluator.evaluate(program, main, route) })
-  explain(sources, routes[0].destination, candidates, decision.decide(candidates), is_brief: true)
-    .trim_end()
+  explain(sources, routes[0].destination, Contest(program, main, routes), is_brief: true).trim_end()
 }
 
 test "preference decides, as the policy left it" {

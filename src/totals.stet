@@ -1,5 +1,6 @@
 // Counts a comparison's destinations by their kind, and the moves by their old and new winners.
 import ./comparison { Comparison, Kind }
+import ./contest { Contest }
 
 pub type Totals { by_kind: Map<Kind, Int> = Map(), moves: Map<(Text, Text), Int> = Map() }
   // Each move is listed under one pair.
@@ -28,9 +29,9 @@ pub fn Totals.add(edit self, compared: Comparison) {
   }
 }
 
-fn winner(side: comparison.Side) -> Text {
-  :won(choice) = side.outcome else panic("a move has a winner on both sides")
-  side.candidates[choice.winner].route.name
+fn winner(decided: Contest) -> Text {
+  :won(choice) = decided.outcome else panic("a move has a winner on both sides")
+  decided.candidates[choice.winner].route.name
 }
 
 pub fn Totals.text(self) -> Text {

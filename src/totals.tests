@@ -1,4 +1,4 @@
-import ./fixtures { version }
+import ./fixtures { side }
 import ./route_file
 
 // Each pair is a destination's two routes. The first wins before, and the second after.
@@ -7,7 +7,7 @@ fn totals_of(pairs: [Str], after: Str = `if AS2 in path { preference = 3 }`) -> 
   for pair in pairs {
     (first, some(second)) = pair.cut(' ') else panic("it's a pair")
     routes = route_file.parse(0, "{second} ::/0 preference 1 path 2\n{first} ::/0 preference 2")
-    totals.add(Comparison(version(""), version(after), routes))
+    totals.add(Comparison(side(""), side(after), routes))
   }
 
   totals.text().lines().map(line => "{line}")
