@@ -6,8 +6,8 @@
 import addr
 import cli
 import io
-import system
 import ./checker { Program }
+import ./commands/exit { Exit, Stop }
 import ./comparison { Comparison, Kind, Side }
 import ./comparison_report
 import ./contest { Contest }
@@ -57,28 +57,21 @@ Compare is cli.Cli {
   brief as "-b --brief"
 }
 
-// A comparison exits with this if it finds a change, and no route fails.
-const changed_exit_code: u8 = 5
-
-table Failure  | exit_code: u8 {
-  mistakes     | 1
-  cannot_start | 2
-  route_failed | 3
-  output_lost  | 4
-}
-
-data Stop { failure: Failure, message: Text }
-
-// What's wrong with the policies on each side of a comparison.
-data Mistakes { before: List<Text> = [], after: List<Text> = [] }
-
 fn read(file: cli.File) -> File {
-  text = io.read_text(file.path()) catch e { fail Stop { failure: :cannot_start, message: "{e}" } }
+  text = io.read_text(file.path()) catch e { fail exit.cannot_start("{e}") }
   File { name: file.text(), text }
 }
 
-// Without `run`, it only checks the files.
-fn perform(files: [cli.File], run: Run?, edit sources: Sources) {
+fn check(files: [cli.File]) -> Exit {
+  // It never evaluates a route.
+  claim never uses evaluator.evaluate
+
+  _ = compile(Sources { files: files.map(read) })
+  print(add => add("No mistakes were found.\n"))
+  :success
+}
+
+fn run(files: [cli.File], options: Run) -> Exit {
   // No route is evaluated unless the policies have passed the checker.
   claim before evaluator.evaluate(_, _, _) { checker.compile returned _ }
 
@@ -88,27 +81,36 @@ fn perform(files: [cli.File], run: Run?, edit sources: Sources) {
     last route_file.parse returned parsed and identical(given, parsed)
   }
 
-  sources.files = files.map(file => read(file).indexed())
-  program = checker.compile(sources.files)
-  options = run else return print(add => add("No mistakes were found.\n"))
-
+  // Only `run` quotes the policies for every route, so only it needs them indexed. `compare` just
+  // cites their lines.
+  var sources = Sources { files: files.map(file => read(file).indexed()) }
+  program = compile(sources)
   policy = outermost(program, options.policy)
+
   sources.files.push(read(options.routes))
-  routes = route_file.parse(files.size, sources.files[files.size].text)
+  routes = route_file.parse(files.size, sources.files[files.size].text) catch problems {
+    fail exit.print_mistakes(sources, problems)
+  }
+
   explain_all(sources, program, policy, routes, options.brief)
+  :success
+}
+
+fn compile(sources: Sources) -> Program {
+  claim if succeeds { checker.compile returned _ }
+
+  checker.compile(sources.files) catch problems { fail exit.print_mistakes(sources, problems) }
 }
 
 fn outermost(program: Program, name: Str) -> read Policy {
   from program
 
-  policy = program.policies.get(name) else {
-    message = "there's no policy named `{name}` (choose the outermost one with --policy)"
-    fail Stop { failure: :cannot_start, message }
-  }
+  policy = program.policies.get(name) else fail exit.cannot_start(
+    "there's no policy named `{name}` (choose the outermost one with --policy)"
+  )
 
   if not policy.parameters.is_empty() {
-    message = "`{name}` has parameters, so it can't be the outermost policy"
-    fail Stop { failure: :cannot_start, message }
+    fail exit.cannot_start("`{name}` has parameters, so it can't be the outermost policy")
   }
 
   policy
@@ -130,7 +132,7 @@ fn explain_all(
   }
 
   // No destination is left out, even if a route fails, unless the output is lost.
-  claim if succeeds or fails Stop { failure: :route_failed, .. } {
+  claim if succeeds or fails Stop { exit: :route_failed, .. } {
     every each in old routes { report.explain(destination: each.destination) called }
   }
 
@@ -146,16 +148,10 @@ fn explain_all(
     }
   })
 
-  if undecided > 0 { fail failed_for(undecided) }
+  if undecided > 0 { fail exit.route_failed(undecided) }
 }
 
-fn failed_for(undecided: Int) -> Stop {
-  message = "evaluation failed for {undecided.with_noun("destination", "destinations")}"
-  Stop { failure: :route_failed, message }
-}
-
-// Returns the exit code. Each side has its own sources, so `listed` gets just the routes file.
-fn compare(common: [cli.File], options: Compare, edit listed: Sources) -> u8 {
+fn compare(common: [cli.File], options: Compare) -> Exit {
   // The routes aren't even read until both sides have passed the checker.
   claim before evaluator.evaluate(_, _, _) { compile_both returned _ }
   claim before route_file.parse(_, _) { compile_both returned _ }
@@ -181,20 +177,24 @@ fn compare(common: [cli.File], options: Compare, edit listed: Sources) -> u8 {
     options.policy,
   )
 
-  listed.files = [read(options.routes)]
-  groups = decision.by_destination(route_file.parse(0, listed.files[0].text))
+  // Each side has its own sources, so the routes file belongs to neither.
+  route_sources = Sources { files: [read(options.routes)] }
+  routes = route_file.parse(0, route_sources.files[0].text) catch problems {
+    fail exit.print_mistakes(route_sources, problems)
+  }
+
+  groups = decision.by_destination(routes)
   if groups.is_empty() {
-    message = "\"{options.routes.text()}\": there are no routes to compare"
-    fail Stop { failure: :cannot_start, message }
+    fail exit.cannot_start("\"{options.routes.text()}\": there are no routes to compare")
   }
 
   var found = Totals()
   print(add => {
-    found = compare_all(listed, before, after, groups, options.brief, add)
+    found = compare_all(route_sources, before, after, groups, options.brief, add)
   })
 
-  if found.count(:unknown) > 0 { fail failed_for(found.count(:unknown)) }
-  if found.count(:unchanged) == found.total() { 0 } else { changed_exit_code }
+  if found.count(:unknown) > 0 { fail exit.route_failed(found.count(:unknown)) }
+  if found.count(:unchanged) == found.total() { :success } else { :changed }
 }
 
 fn compile_both(take before: Sources, take after: Sources, name: Str) -> (Side, Side) {
@@ -203,10 +203,10 @@ fn compile_both(take before: Sources, take after: Sources, name: Str) -> (Side, 
     is_compiled(result.0, old before, name) and is_compiled(result.1, old after, name)
   }
 
-  var found = Mistakes {}
-  was = compile_side(before, edit found.before)
-  now = compile_side(after, edit found.after)
-  (some(old_program), some(new_program)) = (was, now) else fail found
+  (was, old_mistakes) = compile_side(before)
+  (now, new_mistakes) = compile_side(after)
+  (some(old_program), some(new_program)) =
+    (was, now) else fail exit.print_mistakes_by_side(old_mistakes, new_mistakes)
   (side("before", before, old_program, name), side("after", after, new_program, name))
 }
 
@@ -218,12 +218,13 @@ spec fn is_compiled(side: Side, sources: Sources, name: Str) -> Bool {
     and identical(side.policy, policy)
 }
 
-// Returns none if the files have mistakes, and describes those.
-fn compile_side(sources: Sources, edit described: List<Text>) -> Program? {
-  checker.compile(sources.files) catch problems {
-    described = problems.all.map(problem => sources.describe(problem))
-    return none
+// Returns the program, or else the files' mistakes in words.
+fn compile_side(sources: Sources) -> (Program?, List<Text>) {
+  program = checker.compile(sources.files) catch problems {
+    return (none, problems.all.map(problem => sources.describe(problem)))
   }
+
+  (program, [])
 }
 
 fn side(label: Str, take sources: Sources, take program: Program, name: Str) -> Side {
@@ -233,7 +234,7 @@ fn side(label: Str, take sources: Sources, take program: Program, name: Str) -> 
 
 // Like `explain_all`, it holds only one destination's traces at a time.
 fn compare_all(
-  listed: Sources,
+  route_sources: Sources,
   before: Side,
   after: Side,
   groups: Map<addr.Net, List<Route>>,
@@ -264,7 +265,12 @@ fn compare_all(
     }
   }
 
-  files = comparison_report.Files { before: before.sources, after: after.sources, routes: listed }
+  files = comparison_report.Files {
+    before: before.sources,
+    after: after.sources,
+    routes: route_sources,
+  }
+
   var found = Totals()
   for destination, group in groups {
     invariant every kind: Kind {
@@ -291,56 +297,20 @@ fn kind_of(before: Side, after: Side, routes: [Route]) -> Kind? {
 
 fn print(fill: fn(fn([u8]) fails io.Error) fails io.Error) {
   io.with_stdout(fill) catch e {
-    fail Stop { failure: :output_lost, message: "the output is incomplete: {e}" }
+    fail Stop { exit: :output_lost, message: "the output is incomplete: {e}" }
   }
-}
-
-fn stop(failure: Failure, message: Str) -> u8 {
-  io.report(failure.exit_code, "routepick: {system.unquoted_line(message)}")
-}
-
-fn refuse(count: Int) -> u8 {
-  stop(:mistakes, "{count.with_noun("mistake", "mistakes")}, so no route was evaluated")
-}
-
-// A mistake in a file that the sides share may be on one of them or on both, so each is put under a
-// heading. Returns how many there are.
-fn Mistakes.print(self) -> Int {
-  (before, after) = (Set.of(@before), Set.of(@after))
-  var count = 0
-  for (heading, found) in [
-    ("before and after:", @before.filter(each => after.has(each))),
-    ("before:", @before.filter(each => not after.has(each))),
-    ("after:", @after.filter(each => not before.has(each))),
-  ] {
-    if not found.is_empty() { io.print_error(heading) }
-    for each in found { io.print_error(each) }
-    count += found.size
-  }
-
-  count
 }
 
 fn main() -> u8 {
   // If the last `--routes` simply won, a change to the others' routes would go unseen.
   command = cli.read<Command>("routepick", reject_repeats: true) catch e { return cli.report(e) }
-  var sources = Sources { files: [] }
-  {
-    match command {
-      :check(files) => perform(files, none, edit sources)
-      :run(files, options) => perform(files, options, edit sources)
-      :compare(files, options) => return compare(files, options, edit sources)
-    }
-  } catch e {
-    return match e {
-      Stop(found) => stop(found.failure, found.message)
-      Mistakes(found) => refuse(found.print())
-      Problems(problems) => {
-        for problem in problems.all { io.print_error(sources.describe(problem)) }
-        refuse(problems.all.size)
-      }
-    }
+  ending = match command {
+    :check(files) => check(files)
+    :run(files, options) => run(files, options)
+    :compare(files, options) => compare(files, options)
+  } catch stop {
+    return stop.report()
   }
 
-  0
+  ending.code
 }
