@@ -1,7 +1,7 @@
 // How a command ends: its exit code, and what it says when something is wrong.
 import io
 import system
-import /src/source { Problems, Sources }
+import ../source { Problems, Sources }
 
 pub table Exit | code: u8 {
   success      | 0
