@@ -2,8 +2,8 @@
 part checker_spec
 
 import ./cycles { Node }
-import ./large_sets
 import ./parser
+import ./sets/large_communities
 import ./source { File, Problems }
 import ./syntax {
   Branch, Call, Constant, Declarations, Expression, Handler, Name, Parameter, Policy, Statement,
@@ -45,7 +45,7 @@ fn check(take declarations: Declarations) -> Program {
     fail Problems { all: problems.sorted_by(problem => (problem.span.file, problem.span.start)) }
   }
 
-  large_sets.cut(edit declarations.policies)
+  large_communities.cut(edit declarations.policies)
   Program { policies: Map.of(declarations.policies, policy => (policy.name.text, policy)) }
 }
 

@@ -1,9 +1,10 @@
 // What each operator takes and gives. The checker uses `result_type`, and the evaluator `apply`.
-import ./community_set { CommunitySet }
 import ./pattern { Pattern }
 import ./route { Asn }
-import ./sets { AsnSet, PrefixRange, PrefixSet }
-import ./union { Piece, Union }
+import ./sets/asn_set { AsnSet }
+import ./sets/community_set { CommunitySet }
+import ./sets/prefix_set { PrefixRange, PrefixSet }
+import ./sets/range_union { Piece, Union }
 import ./value { Type, Value, set_type, type_of }
 
 pub table Binary | symbol: Str {

@@ -5,13 +5,14 @@ import addr
 import ./lexer { Token }
 import ./operator { Binary, Unary }
 import ./pattern { Pattern }
-import ./sets { AsnRange, AsnSet, PrefixRange, PrefixSet }
+import ./sets/asn_set { AsnRange, AsnSet }
+import ./sets/prefix_set { PrefixRange, PrefixSet }
+import ./sets/range_union { Union }
 import ./source { File, Problem, Problems, Span }
 import ./syntax {
   Assignment, Attribute, Branch, Call, Connective, Constant, Declarations, Expression, Form,
   Handler, Name, Parameter, Policy, Statement, Verdict,
 }
-import ./union { Union }
 import ./value { Type, Value }
 
 // The later stages recurse over the tree, so it has to fit on the stack.

@@ -133,7 +133,7 @@ fn Parser.asn_range(edit self, start: Span, first: u32) -> Value {
 }
 
 fn Parser.prefix_range(edit self, start: Span, block: addr.Net) -> Value {
-  limit = sets.max_length(block)
+  limit = prefix_set.max_length(block)
   var shortest: Int = block.prefix_length, longest = limit
   if not @eat("orlonger") {
     @need("length")

@@ -3,8 +3,8 @@
 // A pattern is a list of steps, as in Thompson's construction. All the ways through it are followed
 // at once, so a match takes time in proportion to the pattern's size times the path's length.
 import ./route { Asn }
-import ./sets { AsnSet }
-import ./union { Union }
+import ./sets/asn_set { AsnSet }
+import ./sets/range_union { Union }
 
 // Distances are relative, so that patterns can be joined as they are. A fork goes on both to the
 // next step and to the one at its distance.

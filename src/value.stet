@@ -1,11 +1,12 @@
 // The policy language's types and values.
 import addr
-import ./community_set { CommunitySet }
 import ./pattern { Pattern }
 import ./route { Asn, Community }
-import ./sets { AsnSet, PrefixSet }
+import ./sets/asn_set { AsnSet }
+import ./sets/community_set { CommunitySet }
+import ./sets/prefix_set { PrefixSet }
+import ./sets/range_union { Union }
 import ./source { Span }
-import ./union { Union }
 
 // A type is written by its name. `noun` is for messages.
 pub table Type  | noun: Str {

@@ -1,6 +1,8 @@
 #!/bin/sh
-# A route's work mustn't grow with the size of the policy's sets, however they're put together and
-# used. Each run takes about a second, and would take from 10 s to an hour if it did.
+# A route's work mustn't grow with the size of a set of ASes, prefixes or communities that's joined
+# with a parameter, whether the set is named, written in place or passed on through a call. README.md's
+# limits say what is still slow. Each run takes about a second, and would take from 10 s to an hour
+# if the work did grow.
 set -eu
 
 # Only the first two routes are in the sets: one by a large set, and one by a parameter.

@@ -1,7 +1,7 @@
 // Cuts the large constant sets of communities in checked policies into blocks.
 import ./community_set { CommunitySet }
-import ./source { Span }
-import ./syntax { Expression, Policy, Statement }
+import ../source { Span }
+import ../syntax { Expression, Policy, Statement }
 
 // A set up to this size is quick enough to go through for every route.
 const max_small_size = 16

@@ -4,8 +4,8 @@
 // A program's large sets are therefore cut, once, into blocks of the communities that are in just
 // the same ones of them. Any set that's made from those is some blocks, with a few exceptions.
 import bitset { BitSet }
-import ./route { Community }
-import ./source { Span }
+import ../route { Community }
+import ../source { Span }
 
 // No block is empty, and no two overlap.
 type Partition { blocks: List<List<Community>>, block_of: Map<Community, Size> }

@@ -1,7 +1,7 @@
-import ./checker { Program }
-import ./evaluator
-import ./route_file
-import ./source { File }
+import ../checker { Program }
+import ../evaluator
+import ../route_file
+import ../source { File }
 
 // A set of the communities from 1:start up to, but not including, 1:end.
 fn written(start: Int, end: Int) -> Text {

@@ -1,4 +1,4 @@
-import ./sets { AsnSet }
+import ./asn_set { AsnSet }
 
 type Small = u32 where it < 100
 

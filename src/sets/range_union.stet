@@ -1,5 +1,6 @@
-// A set that shares the sets that it was put together from. One such as `{bogons, parameter}` is
-// made for every route, so making it mustn't take time in proportion to its size.
+// A set of AS numbers or of prefixes, which shares the sets that it was put together from. One such
+// as `{bogons, parameter}` is made for every route, so making it mustn't take time in proportion to
+// its size. Communities can also be subtracted and compared, so they have community_set.stet.
 
 pub trait Piece: Owned {
   type Member
@@ -24,10 +25,8 @@ pub fn Union.has<P: Piece>(self, member: P.Member) -> Bool {
   @pieces.any(piece => piece.value.has(member))
 }
 
-// All the members together, which takes time unless there's just one piece.
-pub fn Union.whole<P: Piece>(self) -> Frozen<P> {
-  if @pieces is [only] { only } else { Frozen.of(P.merge(@pieces)) }
+// The same set in one piece, which is the quickest to search. That takes time in proportion to its
+// size, unless it's in one piece already.
+pub fn Union.merged<P: Piece>(self) -> Union<P> {
+  if @pieces.size == 1 { self } else { Union.single(P.merge(@pieces)) }
 }
-
-// The same set in one piece, which is the quickest to search.
-pub fn Union.merged<P: Piece>(self) -> Union<P> { Union { pieces: [@whole()] } }

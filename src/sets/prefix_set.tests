@@ -1,17 +1,3 @@
-type Small = u32 where it < 12
-
-test "an AS number is in a set if it's in any of the ranges" (ends: List<(Small, Small)>) {
-  ranges = ends.map(((a, b)) => AsnRange { first: min(a, b), last: max(a, b) })
-  set = AsnSet(ranges)
-  for asn in 0..13 {
-    expect set.has(u32(asn)) == ranges.any(range => range.first <= asn <= range.last)
-  }
-}
-
-test "a range can hold every AS number" {
-  expect AsnSet([AsnRange { first: 0, last: 4294967295 }]).has(each(0, 4294967295))
-}
-
 fn net(text: Str) -> addr.Net { addr.parse_net(text) else panic("not a prefix") }
 
 test "a prefix is in a set if it's inside a block, and has one of that block's lengths" {
