@@ -71,13 +71,13 @@ pub fn of_communities(take members: Set<Community>) -> Value {
   :community_set(Frozen.of(CommunitySet(members)))
 }
 
-// The same value, as that of the constant expression at `span`. A set is put in one piece, or told
-// where it was first made.
+// The same value, as that of the constant expression at `span`. A set of ASes or prefixes is put in
+// one piece. A set of communities is identified by the span, so no other may be given the same one
+// (see `community_set.Origin`).
 pub fn Value.as_constant(take self, span: Span) -> Value {
   match self {
     :asn_set(set) => :asn_set(set.merged())
-    :community_set(set) if set.origin is none =>
-      :community_set(Frozen.of(set.into_owned().with_origin(span)))
+    :community_set(set) => :community_set(community_set.as_constant(set, span))
     :prefix_set(set) => :prefix_set(set.merged())
     else => self
   }

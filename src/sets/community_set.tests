@@ -40,7 +40,7 @@ test "sums and differences behave as plain sets do, in blocks or not" (seed: u64
   compare_with_plain_sets(seed)
 }
 
-test "so they do in five hundred fixed cases" {
+test "sums and differences behave as plain sets do in five hundred fixed cases" {
   for seed in 0..500 { compare_with_plain_sets(u64(seed)) }
 }
 

@@ -1,6 +1,5 @@
 // Cuts the large constant sets of communities in checked policies into blocks.
-import ./community_set { CommunitySet }
-import ../source { Span }
+import ./community_set { CommunitySet, Origin }
 import ../syntax { Expression, Policy, Statement }
 
 // A set up to this size is quick enough to go through for every route.
@@ -8,7 +7,7 @@ const max_small_size = 16
 
 pub fn cut(edit policies: List<Policy>) {
   // A constant may be used in many places, but is only cut once.
-  var large = Map<Span, Frozen<CommunitySet>>()
+  var large = Map<Origin, Frozen<CommunitySet>>()
   for edit policy in policies {
     each_set(edit policy.body, (edit set) => {
       if set.has_more_than(max_small_size) { large[origin(set.value)] = set }
@@ -23,7 +22,7 @@ pub fn cut(edit policies: List<Policy>) {
   }
 }
 
-fn origin(set: CommunitySet) -> Span {
+fn origin(set: CommunitySet) -> Origin {
   set.origin else panic("the checker gives each constant one")
 }
 

@@ -34,6 +34,18 @@ test "a large constant isn't mistaken for one that it was made from" {
   expect ended.text().ends_with(" communities {written(start, end)}")
 }
 
+test "large sets that are written at the same place in two files aren't mistaken for each other" {
+  program = checker.compile([
+    File { name: "p", text: "let a: community_set = {written(10, 40)}" },
+    File { name: "p", text: "let b: community_set = {written(30, 60)}" },
+    File { name: "p", text: `policy main { communities = a communities -= b accept }` },
+  ])
+  main = program.policies.get("main") else panic("it's declared")
+  routes = route_file.parse(3, "r ::/0 preference 1")
+  ended = evaluator.evaluate(program, main, routes[0]).journal.current
+  expect ended.text().ends_with(" communities {written(10, 30)}")
+}
+
 // One that was missed would give the right answers, but slowly.
 test "a set is found wherever it's used" {
   var main = compiled(`
