@@ -1,7 +1,7 @@
 // Says how the routes to one destination fare before and after a change to the policies.
 import ./checker { Program }
 import ./contest { Contest }
-import ./decision { final, was_accepted }
+import ./decision { final_attributes, was_accepted }
 import ./route { Route }
 import ./source { Sources }
 import ./syntax { Policy }
@@ -34,7 +34,7 @@ pub fn Comparison.kind(self) -> Kind {
 
   spec same_winner = @before.winner() == @after.winner()
   spec same_ending = if @before.winner() is some(at) {
-    final(@before.candidates[at]) == final(@after.candidates[at])
+    final_attributes(@before.candidates[at]) == final_attributes(@after.candidates[at])
   } else {
     true
   }

@@ -1,4 +1,6 @@
 // Decides among the routes to one destination, once the policy has been run on each.
+part decision_spec
+
 import addr
 import ./evaluator { Evaluation }
 import ./ranking { Choice, Criterion, Entry }
@@ -8,10 +10,6 @@ pub data Candidate { route: Route, evaluation: Evaluation }
 
 // It's `unknown` if a route's evaluation failed, since that route might have been the best.
 pub type Decision = won(Choice) | none_accepted | unknown
-
-pub spec fn routes_to(destination: addr.Net, routes: [Route]) -> [Route] {
-  routes.filter(each => each.destination == destination)
-}
 
 // The destinations are in the order that they first appear, and so are the routes to each.
 pub fn by_destination(take routes: List<Route>) -> Map<addr.Net, List<Route>> {
@@ -55,19 +53,6 @@ fn Candidate.bracket(self) -> Bracket {
   }
 }
 
-spec fn holds_lowest_meds(lowest: Map<Bracket, Med>, candidates: [Candidate]) -> Bool {
-  every each in candidates {
-    if was_accepted(each) {
-      lowest.get(each.bracket()) is some(med) and med <= each.route.med
-    }
-  }
-    and every bracket, med in lowest {
-      any each in candidates {
-        was_accepted(each) and each.bracket() == bracket and each.route.med == med
-      }
-    }
-}
-
 fn lowest_meds(candidates: [Candidate]) -> Map<Bracket, Med> {
   claim holds_lowest_meds(result, candidates)
 
@@ -87,8 +72,8 @@ fn lowest_meds(candidates: [Candidate]) -> Map<Bracket, Med> {
 pub fn entries(candidates: [Candidate]) -> List<Entry> {
   claim result.size == candidates.size and every at, each in candidates {
     result[at].is_accepted == was_accepted(each)
-      and result[at].preference == final(each).preference
-      and result[at].path_length == final(each).path.size
+      and result[at].preference == final_attributes(each).preference
+      and result[at].path_length == final_attributes(each).path.size
       and result[at].med == each.route.med
       and result[at].name == each.route.name
   }
@@ -125,82 +110,6 @@ pub fn entries(candidates: [Candidate]) -> List<Entry> {
   })
 }
 
-pub spec fn was_accepted(candidate: Candidate) -> Bool {
-  candidate.evaluation.outcome is :ended(ending) and ending.verdict == :accept
-}
-
-spec fn outranks(a: route.Attributes, b: route.Attributes) -> Bool {
-  a.preference > b.preference or (a.preference == b.preference and a.path.size < b.path.size)
-}
-
-// The claims read the routes themselves, and not their entries, so that they cover `entries` too.
-pub spec fn final(candidate: Candidate) -> route.Attributes { candidate.evaluation.journal.current }
-
-spec fn are_level(a: Candidate, b: Candidate) -> Bool {
-  final(a).preference == final(b).preference and final(a).path.size == final(b).path.size
-}
-
-spec fn share_a_neighbor(a: Candidate, b: Candidate) -> Bool {
-  (first, second) = (a.route.attributes.path, b.route.attributes.path)
-  if first.is_empty() { second.is_empty() } else { not second.is_empty() and first[0] == second[0] }
-}
-
-spec fn competes_on_med(a: Candidate, b: Candidate) -> Bool {
-  was_accepted(a) and are_level(a, b) and share_a_neighbor(a, b)
-}
-
-spec fn undercuts(a: Candidate, b: Candidate) -> Bool {
-  competes_on_med(a, b) and a.route.med < b.route.med
-}
-
-spec fn drops_out(all: [Candidate], candidate: Candidate) -> Bool {
-  any other in all { undercuts(other, candidate) }
-}
-
-// Routes that have both dropped out are only in an order if they share a neighbor.
-spec fn is_no_worse(all: [Candidate], a: Candidate, b: Candidate) -> Bool {
-  if not are_level(a, b) { return outranks(final(a), final(b)) }
-  if not drops_out(all, a) { return drops_out(all, b) or a.route.name <= b.route.name }
-  share_a_neighbor(a, b)
-    and (a.route.med < b.route.med or (a.route.med == b.route.med and a.route.name <= b.route.name))
-}
-
-spec fn has_rival_meds(all: [Candidate]) -> Bool {
-  any a in all {
-    any b in all { share_a_neighbor(a, b) and a.route.med != b.route.med }
-  }
-}
-
-spec fn is_no_worse_without_meds(a: Candidate, b: Candidate) -> Bool {
-  outranks(final(a), final(b))
-    or (not outranks(final(b), final(a)) and a.route.name <= b.route.name)
-}
-
-// Whether two routes are still level when this comparison's turn comes.
-spec fn are_level_before(
-  all: [Candidate],
-  criterion: Criterion,
-  a: Candidate,
-  b: Candidate,
-) -> Bool {
-  match criterion {
-    :preference => true
-    :path_length => final(a).preference == final(b).preference
-    :med => are_level(a, b)
-    :name => are_level(a, b) and not drops_out(all, a) and not drops_out(all, b)
-  }
-}
-
-// Whether this comparison is reached, and puts `a` ahead. The routes file can't repeat a name.
-spec fn wins_by(all: [Candidate], criterion: Criterion, a: Candidate, b: Candidate) -> Bool {
-  are_level_before(all, criterion, a, b) and match criterion {
-    :preference => final(a).preference > final(b).preference
-    :path_length => final(a).path.size < final(b).path.size
-    :med => undercuts(a, b)
-    :name => a.route.name <= b.route.name
-  }
-}
-
 pub fn decide(candidates: [Candidate]) -> Decision {
   claim (result is :unknown) == candidates.any(each => each.evaluation.outcome is :failed(_))
   claim if result is :none_accepted {
@@ -212,7 +121,8 @@ pub fn decide(candidates: [Candidate]) -> Decision {
     choice.winner < candidates.size
       and was_accepted(candidates[choice.winner])
       and every each in candidates {
-        not (was_accepted(each) and outranks(final(each), final(candidates[choice.winner])))
+        not (was_accepted(each)
+          and outranks(final_attributes(each), final_attributes(candidates[choice.winner])))
       }
   }
 
@@ -222,7 +132,9 @@ pub fn decide(candidates: [Candidate]) -> Decision {
   // A tie goes to the name that sorts first, among the routes that didn't drop out.
   claim if result is :won(choice) {
     every each in candidates {
-      if was_accepted(each) { is_no_worse(candidates, candidates[choice.winner], each) }
+      if was_accepted(each) {
+        is_no_worse_by_rules(candidates, candidates[choice.winner], each)
+      }
     }
   }
 
@@ -231,7 +143,7 @@ pub fn decide(candidates: [Candidate]) -> Decision {
     every i, each in candidates {
       if was_accepted(each) and i != choice.winner {
         choice.margin is some(margin)
-          and is_no_worse(candidates, candidates[margin.runner_up], each)
+          and is_no_worse_by_rules(candidates, candidates[margin.runner_up], each)
       }
     }
   }

@@ -1,4 +1,6 @@
 // Picks the best of the routes to one destination, and says which comparison decided.
+part ranking_spec
+
 import ./route { Med, Preference }
 
 // All that the choice depends on, for one route as the policy left it.
@@ -28,8 +30,8 @@ fn Entry.excess_med(self) -> Int { Int(@med) - @lowest_med }
 // The first comparison in which two routes differ.
 pub fn separating(a: Entry, b: Entry) -> Criterion {
   claim (result is :preference) == (a.preference != b.preference)
-  claim (result is :med | :name) == are_level(a, b)
-  claim (result is :name) == (are_level(a, b) and a.excess_med() == b.excess_med())
+  claim (result is :med | :name) == entries_are_level(a, b)
+  claim (result is :name) == (entries_are_level(a, b) and a.excess_med() == b.excess_med())
 
   if a.preference != b.preference { return :preference }
   if a.path_length != b.path_length { return :path_length }
@@ -46,17 +48,6 @@ fn beats(a: Entry, b: Entry) -> Bool {
   }
 }
 
-spec fn are_level(a: Entry, b: Entry) -> Bool {
-  a.preference == b.preference and a.path_length == b.path_length
-}
-
-spec fn is_no_worse(a: Entry, b: Entry) -> Bool {
-  a.preference > b.preference
-    or (a.preference == b.preference and a.path_length < b.path_length)
-    or (are_level(a, b) and a.excess_med() < b.excess_med())
-    or (are_level(a, b) and a.excess_med() == b.excess_med() and a.name <= b.name)
-}
-
 // The best accepted route, leaving out the one at `except`.
 fn best(entries: [Entry], except: Size?) -> Size? {
   claim if result is some(found) {
@@ -65,7 +56,7 @@ fn best(entries: [Entry], except: Size?) -> Size? {
 
   claim every i, entry in entries {
     if entry.is_accepted and except != i {
-      result is some(found) and is_no_worse(entries[found], entry)
+      result is some(found) and ranks_no_lower(entries[found], entry)
     }
   }
 
@@ -79,38 +70,12 @@ fn best(entries: [Entry], except: Size?) -> Size? {
   leader
 }
 
-// Whether another accepted route is still level with the winner after the preferences have been
-// compared, after the path lengths have too, or after the meds as well.
-spec fn is_tied_on_preference(entries: [Entry], winner: Int) -> Bool {
-  any i, entry in entries {
-    i != winner and entry.is_accepted and entry.preference == entries[winner].preference
-  }
-}
-
-spec fn is_tied_on_both(entries: [Entry], winner: Int) -> Bool {
-  any i, entry in entries {
-    i != winner
-      and entry.is_accepted
-      and entry.preference == entries[winner].preference
-      and entry.path_length == entries[winner].path_length
-  }
-}
-
-spec fn is_tied_on_all_three(entries: [Entry], winner: Int) -> Bool {
-  any i, entry in entries {
-    i != winner
-      and entry.is_accepted
-      and are_level(entry, entries[winner])
-      and entry.excess_med() == entries[winner].excess_med()
-  }
-}
-
 pub fn choose(entries: [Entry]) -> Choice? {
   // There's a winner whenever a route was accepted. It was accepted, and none of those is better.
   claim (result is not none) == entries.any(entry => entry.is_accepted)
   claim if result is some(choice) {
     choice.winner < entries.size and entries[choice.winner].is_accepted and every entry in entries {
-      if entry.is_accepted { is_no_worse(entries[choice.winner], entry) }
+      if entry.is_accepted { ranks_no_lower(entries[choice.winner], entry) }
     }
   }
 
@@ -124,7 +89,7 @@ pub fn choose(entries: [Entry]) -> Choice? {
   claim if result is some(choice) {
     every i, entry in entries {
       if entry.is_accepted and i != choice.winner {
-        choice.margin is some(margin) and is_no_worse(entries[margin.runner_up], entry)
+        choice.margin is some(margin) and ranks_no_lower(entries[margin.runner_up], entry)
       }
     }
   }
@@ -134,10 +99,10 @@ pub fn choose(entries: [Entry]) -> Choice? {
     match margin.criterion {
       :preference => not is_tied_on_preference(entries, choice.winner)
       :path_length => is_tied_on_preference(entries, choice.winner)
-        and not is_tied_on_both(entries, choice.winner)
-      :med =>
-        is_tied_on_both(entries, choice.winner) and not is_tied_on_all_three(entries, choice.winner)
-      :name => is_tied_on_all_three(entries, choice.winner)
+        and not is_tied_on_preference_and_length(entries, choice.winner)
+      :med => is_tied_on_preference_and_length(entries, choice.winner)
+        and not is_tied_on_preference_length_and_med(entries, choice.winner)
+      :name => is_tied_on_preference_length_and_med(entries, choice.winner)
     }
   }
 
