@@ -33,7 +33,7 @@ fn summary(decided: Contest) -> Text {
   winner = entries[choice.winner]
   margin = choice.margin else return "{winner.name} wins alone"
   rival = entries[margin.runner_up]
-  "{winner.name} wins over {rival.name} by {report.comparison(winner, rival, margin.criterion)}"
+  "{winner.name} wins over {rival.name} by {report.advantage(winner, rival, margin.criterion)}"
 }
 
 fn route_lines(files: Files, was: Candidate, now: Candidate) -> Text {
@@ -45,7 +45,8 @@ fn route_lines(files: Files, was: Candidate, now: Candidate) -> Text {
   if not was.is_accepted() { return "" }
   var text = ""
   for attribute in [Attribute.preference, Attribute.path, Attribute.communities] {
-    (before, after) = (final(was, attribute), final(now, attribute))
+    before = Rewrite.of(was.evaluation.journal.current, attribute)
+    after = Rewrite.of(now.evaluation.journal.current, attribute)
     if before == after { continue }
     text.add("  {name} {attribute.name}: {story.rewrite_text(before)}")
     text.add(" ({causes(files.before, files.routes, was, attribute)})")
@@ -70,28 +71,9 @@ fn verdict(policies: Sources, candidate: Candidate) -> Text {
   }
 }
 
-fn final(candidate: Candidate, attribute: Attribute) -> Rewrite {
-  attributes = candidate.evaluation.journal.current
-  match attribute {
-    :preference => :preference(attributes.preference)
-    :path => :path(attributes.path)
-    :communities => :communities(attributes.communities)
-    :destination => panic("a policy can't rewrite the destination")
-  }
-}
-
 // Cites each kept change to the attribute, or the route's own line if there's none.
 fn causes(policies: Sources, routes: Sources, candidate: Candidate, attribute: Attribute) -> Text {
-  places = candidate.evaluation.journal.changes.filter_map(change => {
-    if change.undone_by is not none or target(change.after) != attribute { return none }
-    policies.cite(change.span)
-  })
-
+  kept = candidate.evaluation.journal.kept_changes(attribute)
+  places = kept.map(change => policies.cite(change.span))
   if places.is_empty() { routes.cite(candidate.route.span) } else { places.join(", ") }
-}
-
-table target(rewrite: Rewrite) -> Attribute {
-  :preference(_)  => :preference
-  :path(_)        => :path
-  :communities(_) => :communities
 }

@@ -1,9 +1,25 @@
 // A route's attributes while policies work on them, with every change that was made or undone.
 import ./route { Asn, Attributes, Community, Preference }
 import ./source { Span }
+import ./syntax { Attribute }
 
 // A value for one of the attributes.
 pub type Rewrite = preference(Preference) | path(List<Asn>) | communities(Set<Community>)
+
+pub fn Rewrite.of(attributes: Attributes, attribute: Attribute) -> Rewrite {
+  match attribute {
+    :preference => :preference(attributes.preference)
+    :path => :path(attributes.path)
+    :communities => :communities(attributes.communities)
+    :destination => panic("a policy can't rewrite the destination")
+  }
+}
+
+table target(rewrite: Rewrite) -> Attribute {
+  :preference(_)  => :preference
+  :path(_)        => :path
+  :communities(_) => :communities
+}
 
 // A change is kept until a decline undoes it. `undone_by` is the first one that did.
 pub data Change { span: Span, before: Rewrite, after: Rewrite, undone_by: Span? = none }
@@ -71,6 +87,16 @@ pub fn Journal.record(edit self, span: Span, take after: Rewrite) {
   }
 
   @changes.push(Change { span, before, after })
+}
+
+// The changes to an attribute that no decline undid, in the order that they were made.
+pub fn Journal.kept_changes(self, attribute: Attribute) -> List<read Change> {
+  var kept = List<read Change>()
+  for change in @changes {
+    if change.undone_by is none and target(change.after) == attribute { kept.push(change) }
+  }
+
+  kept
 }
 
 pub fn Journal.savepoint(self) -> Savepoint {

@@ -15,5 +15,7 @@ test "a rollback undoes the changes since its savepoint, and each names the firs
   journal.roll_back(outer, at(6))
   expect journal.current == Attributes { preference: 110, path: [1], communities: Set() }
   expect journal.changes.map(change => change.undone_by?.line) == [none, 6, 4, 6]
+  expect journal.kept_changes(:preference).map(change => change.span.line) == [1]
+  expect journal.kept_changes(:path).is_empty()
   expect journal.changes[2].before == :preference(110)
 }

@@ -2,9 +2,11 @@
 import addr
 import ./contest { Contest }
 import ./decision { Candidate, Decision }
+import ./journal { Rewrite }
 import ./ranking { Choice, Criterion, Entry }
 import ./source { Sources }
 import ./story
+import ./syntax { Attribute }
 
 // With `is_brief`, each route gets one line and not its whole story.
 pub fn explain(sources: Sources, destination: addr.Net, decided: Contest, is_brief: Bool) -> Text {
@@ -41,10 +43,10 @@ fn why(sources: Sources, candidates: [Candidate], entries: [Entry], choice: Choi
     :med | :name => " Both have preference {best.preference} and path length {best.path_length}."
   }
 
-  var text = "  Decided against the runner-up, {second.name}, by {comparison(best, second, margin.criterion)}.{tie}\n"
-  for each in [winner, rival] { text.add("    {preference_history(sources, each)}\n") }
+  var text = "  Decided against the runner-up, {second.name}, by {advantage(best, second, margin.criterion)}.{tie}\n"
+  for each in [winner, rival] { text.add("    {history(sources, each, :preference)}\n") }
   if margin.criterion is not :preference {
-    for each in [winner, rival] { text.add("    {path_history(sources, each)}\n") }
+    for each in [winner, rival] { text.add("    {history(sources, each, :path)}\n") }
   }
 
   if margin.criterion is :med {
@@ -56,7 +58,8 @@ fn why(sources: Sources, candidates: [Candidate], entries: [Entry], choice: Choi
   text
 }
 
-pub fn comparison(winner: Entry, loser: Entry, criterion: Criterion) -> Text {
+// Words the winner's advantage, to follow "by".
+pub fn advantage(winner: Entry, loser: Entry, criterion: Criterion) -> Text {
   match criterion {
     :preference => "preference: {winner.preference} is higher than {loser.preference}"
     :path_length => "path length: {winner.path_length} is shorter than {loser.path_length}"
@@ -66,29 +69,26 @@ pub fn comparison(winner: Entry, loser: Entry, criterion: Criterion) -> Text {
   }
 }
 
-// These cite the route's own line, and each kept change. A discarded one had no part in the result.
-fn preference_history(sources: Sources, candidate: Candidate) -> Text {
-  journal = candidate.evaluation.journal
-  var text = "preference of {candidate.route.name}: {journal.original.preference} ({sources.cite(candidate.route.span)})"
-  for change in journal.changes {
-    if change.undone_by is none and change.after is :preference(preference) {
-      text.add(" -> {preference} ({sources.cite(change.span)})")
-    }
+// Cites the route's own line, and each kept change. A discarded one had no part in the result.
+fn history(sources: Sources, candidate: Candidate, attribute: Attribute) -> Text {
+  Candidate { route, evaluation } = candidate
+  (noun, arrived) = measure(Rewrite.of(route.attributes, attribute))
+  var text = "{noun} of {route.name}: {arrived} ({sources.cite(route.span)})"
+  for change in evaluation.journal.kept_changes(attribute) {
+    (_, changed) = measure(change.after)
+    text.add(" -> {changed} ({sources.cite(change.span)})")
   }
 
   text
 }
 
-fn path_history(sources: Sources, candidate: Candidate) -> Text {
-  journal = candidate.evaluation.journal
-  var text = "path length of {candidate.route.name}: {journal.original.path.size} ({sources.cite(candidate.route.span)})"
-  for change in journal.changes {
-    if change.undone_by is none and change.after is :path(path) {
-      text.add(" -> {path.size} ({sources.cite(change.span)})")
-    }
+// What routes are ranked by in this attribute, and how much of it there is.
+fn measure(value: Rewrite) -> (Str, Int) {
+  match value {
+    :preference(preference) => ("preference", preference)
+    :path(path) => ("path length", path.size)
+    :communities(_) => panic("routes aren't ranked by their communities")
   }
-
-  text
 }
 
 // How a route's evaluation ended, and how it fared against the winner.
@@ -111,5 +111,5 @@ fn standing(
   if at == choice.winner { return "{verdict}, and wins" }
 
   (winner, loser) = (entries[choice.winner], entries[at])
-  "{verdict}, but loses by {comparison(winner, loser, ranking.separating(winner, loser))}"
+  "{verdict}, but loses by {advantage(winner, loser, ranking.separating(winner, loser))}"
 }
