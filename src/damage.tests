@@ -1,10 +1,7 @@
 // However a policy is damaged, it's either refused with a message or runs without a panic.
 import random
-import ./checker
-import ./contest { Contest }
-import ./report
-import ./route_file
-import ./source { File, Sources }
+import ./fixtures { NoMain, compiled, explanation }
+import ./source { File, Problems, Sources }
 
 // This has every part of the language, with spaces between the tokens, and all of it is reached.
 const sample = `
@@ -31,17 +28,20 @@ const sample = `
 
 // Returns whether the text passed the checker.
 fn try_out(text: Str) -> Bool {
-  routes_text = "a 10.0.0.0/9 preference 100 path 1 2\nb 10.0.0.0/9 preference 0 communities 1:1"
-  sources = Sources { files: [File { name: "p", text }, File { name: "r", text: routes_text }] }
-  program = checker.compile(sources.files[..1]) catch e {
-    expect not e.all.is_empty()
-    for problem in e.all { expect sources.describe(problem).starts_with("p:") }
-    return false
+  policies = compiled(text) catch e {
+    match e {
+      NoMain(_) => return true
+      Problems(problems) => {
+        sources = Sources { files: [File { name: "p", text }] }
+        expect not problems.all.is_empty()
+        for problem in problems.all { expect sources.describe(problem).starts_with("p:") }
+        return false
+      }
+    }
   }
 
-  policy = program.policies.get("main") else return true
-  routes = route_file.parse(1, routes_text)
-  _ = report.explain(sources, routes[0].destination, Contest(program, policy, routes), false)
+  routes_text = "a 10.0.0.0/9 preference 100 path 1 2\nb 10.0.0.0/9 preference 0 communities 1:1"
+  _ = explanation(policies, routes_text, is_brief: false)
   true
 }
 

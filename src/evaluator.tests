@@ -1,12 +1,9 @@
-import ./route_file
-import ./source { File }
+import ./fixtures { compiled, evaluated }
 
 // Runs main on one route. Returns how it ended, the route, and the line of each change, followed by
 // that of the decline that undid it.
 fn outcome_of(text: Str) -> List<Text> {
-  program = checker.compile([File { name: "", text }])
-  routes = route_file.parse(1, "r 10.0.0.0/8 preference 100 path 1 2 communities 1:1")
-  done = evaluate(program, program.policies.get("main") else panic("no main"), routes[0])
+  done = evaluated(compiled(text), "r 10.0.0.0/8 preference 100 path 1 2 communities 1:1")
   changes = done.journal.changes.map(change => match change.undone_by {
     some(cause) => "{change.span.line}x{cause.line}"
     none => "{change.span.line}"

@@ -1,6 +1,4 @@
-import ./checker
-import ./route_file
-import ./source { File }
+import ./fixtures { compiled, explanation }
 
 const policy_text = `
   policy main {
@@ -17,11 +15,7 @@ const policy_text = `
 // Each line is a route's name and attributes.
 fn brief(lines: [Str]) -> Text {
   text = lines.map(line => "{line[..1]} ::/0 preference{line[1..]}").join("\n")
-  sources = Sources { files: [File { name: "p", text: policy_text }, File { name: "r", text }] }
-  program = checker.compile(sources.files[..1])
-  main = program.policies.get("main") else panic("no main")
-  routes = route_file.parse(1, text)
-  explain(sources, routes[0].destination, Contest(program, main, routes), is_brief: true).trim_end()
+  explanation(compiled(policy_text), text, is_brief: true).trim_end()
 }
 
 test "preference decides, as the policy left it" {

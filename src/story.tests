@@ -1,13 +1,9 @@
-import ./checker
-import ./route_file
-import ./source { File }
+import ./fixtures { compiled, evaluated }
 
 fn story_of(text: Str, communities: Str = "") -> Text {
-  sources = Sources { files: [File { name: "p", text }] }
-  program = checker.compile(sources.files)
-  routes = route_file.parse(1, "r 10.0.0.0/8 preference 100 path 1 2 communities {communities}")
-  main = program.policies.get("main") else panic("no main")
-  tell(sources, evaluator.evaluate(program, main, routes[0])).trim_end()
+  policies = compiled(text)
+  done = evaluated(policies, "r 10.0.0.0/8 preference 100 path 1 2 communities {communities}")
+  tell(policies.sources, done).trim_end()
 }
 
 test "kept and discarded changes are told apart" {
