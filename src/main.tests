@@ -1,175 +1,157 @@
 // These tests run the real main on a simulated machine.
-import server/scenarios { CommandResult, run_command, start_command, write_file }
+import server/scenarios { CommandResult, start_command }
 import ./compare_examples
 import ./example { Example }
 import ./language_examples
+import ./machine {
+  NamedFile, accepting, expect_as_model, good_routes, on_machine, refusal, result_of,
+}
 import ./med_examples
 import ./random_cases
 
-const good_routes = "a ::/0 preference 1\n"
-
-fn with_files(policy: Str, routes: Str, scene: fn()) {
-  scenarios.run(main, autostart: false, files: [("p", policy), ("r", routes)], scene)
-}
-
-fn refusal(exit_code: u8, message: Str) -> CommandResult {
-  CommandResult { exit_code, stderr: "{message}\n" }
-}
-
 test "policies in several files are run on each destination" with scenarios {
   routes = "b ::/0 preference 1\nb 0.0.0.0/0 preference 5\na 0::0/0 preference 1"
-  with_files(`policy main { call f decline }`, routes, () => {
-    write_file("q", "\npolicy f \{ preference += 1 accept }")
-    expected = `
-      ::/0: a wins
-        Decided against the runner-up, b, by name: a sorts before b. Both have preference 2 and path length 0.
-          preference of a: 1 (r:3) -> 2 (q:2)
-          preference of b: 1 (r:1) -> 2 (q:2)
-          path length of a: 0 (r:3)
-          path length of b: 0 (r:1)
-        b (r:1) was accepted at q:2, but loses by name: a sorts before b
-        a (r:3) was accepted at q:2, and wins
+  files: List<NamedFile> = [
+    ("p", `policy main { call f decline }`),
+    ("q", "\npolicy f \{ preference += 1 accept }"),
+    ("r", routes),
+  ]
+  expected = `
+    ::/0: a wins
+      Decided against the runner-up, b, by name: a sorts before b. Both have preference 2 and path length 0.
+        preference of a: 1 (r:3) -> 2 (q:2)
+        preference of b: 1 (r:1) -> 2 (q:2)
+        path length of a: 0 (r:3)
+        path length of b: 0 (r:1)
+      b (r:1) was accepted at q:2, but loses by name: a sorts before b
+      a (r:3) was accepted at q:2, and wins
 
-      0.0.0.0/0: b wins
-        It's the only route that was accepted.
-        b (r:2) was accepted at q:2, and wins
-      `
-    expect run_command("run p q --routes r --brief") == CommandResult { stdout: "{expected}\n" }
-    expect run_command("check p q") == CommandResult { stdout: "No mistakes were found.\n" }
-  })
+    0.0.0.0/0: b wins
+      It's the only route that was accepted.
+      b (r:2) was accepted at q:2, and wins
+    `
+  expect result_of("run p q --routes r --brief", files) == CommandResult { stdout: "{expected}\n" }
+  expect result_of("check p q", files) == CommandResult { stdout: "No mistakes were found.\n" }
 }
 
 test "a mistake in a branch that never runs stops everything" with scenarios {
-  with_files(
-    "policy main \{\n  if false \{ preference = AS1 call main }\n  accept\n}",
-    good_routes,
-    () => {
-      expected = """
-        p:2:27: `preference` has to be a number, but this is an asn
-            if false \{ preference = AS1 call main }
-                                    ^^^
-        p:2:36: circular call: main -> main
-            if false \{ preference = AS1 call main }
-                                             ^^^^
-        routepick: 2 mistakes, so no route was evaluated
-        """
-      expect run_command(each("check p", "run p -r r")) == refusal(1, expected)
-    },
-  )
+  files: List<NamedFile> = [
+    ("p", "policy main \{\n  if false \{ preference = AS1 call main }\n  accept\n}"),
+    ("r", good_routes),
+  ]
+  expected = """
+    p:2:27: `preference` has to be a number, but this is an asn
+        if false \{ preference = AS1 call main }
+                                ^^^
+    p:2:36: circular call: main -> main
+        if false \{ preference = AS1 call main }
+                                         ^^^^
+    routepick: 2 mistakes, so no route was evaluated
+    """
+  expect result_of(each("check p", "run p -r r"), files) == refusal(1, expected)
 }
 
 test "a mistake in the routes stops everything" with scenarios {
-  with_files(`policy main { accept }`, "{good_routes}b ::/0 preference x", () => {
-    expected = """
-      r:2:19: expected a preference from 0 to 4294967295
-          b ::/0 preference x
-                            ^
-      routepick: 1 mistake, so no route was evaluated
-      """
-    expect run_command("run p -r r") == refusal(1, expected)
-  })
+  files: List<NamedFile> = [("p", accepting), ("r", "{good_routes}b ::/0 preference x")]
+  expected = """
+    r:2:19: expected a preference from 0 to 4294967295
+        b ::/0 preference x
+                          ^
+    routepick: 1 mistake, so no route was evaluated
+    """
+  expect result_of("run p -r r", files) == refusal(1, expected)
 }
 
 test "a line that ends with just a CR isn't lost in a comment" with scenarios {
-  with_files(`policy main { accept }`, "a ::/0 preference 1 # old\rb ::/0 preference 2\r", () => {
-    write_file("q", "policy main \{\n  # never\r  reject\n  accept\n}")
-    for (command, place) in [("run p -r r", "r:1:26"), ("run q -r r", "q:2:10")] {
-      done = run_command(command)
-      expect done.exit_code == 1 and done.stdout == ""
-      expect done.stderr.lines()[0] == "{place}: lines have to end with LF or CR LF"
-    }
-  })
+  files: List<NamedFile> = [
+    ("p", accepting),
+    ("q", "policy main \{\n  # never\r  reject\n  accept\n}"),
+    ("r", "a ::/0 preference 1 # old\rb ::/0 preference 2\r"),
+  ]
+  for (command, place) in [("run p -r r", "r:1:26"), ("run q -r r", "q:2:10")] {
+    done = result_of(command, files)
+    expect done.exit_code == 1 and done.stdout == ""
+    expect done.stderr.lines()[0] == "{place}: lines have to end with LF or CR LF"
+  }
 }
 
 test "the outermost policy has to exist, and have no parameters" with scenarios {
-  with_files(`policy f(n: number) { accept } policy g { reject }`, good_routes, () => {
-    expect run_command("run p -r r") == refusal(
-      2,
-      "routepick: there's no policy named `main` (choose the outermost one with --policy)",
-    )
-    expect run_command("run p -r r -p f")
-      == refusal(2, "routepick: `f` has parameters, so it can't be the outermost policy")
-    expect run_command("run p -r r -b -p g")
-      == CommandResult { stdout: "::/0: no route was accepted\n  a (r:1) was rejected at p:1\n" }
-  })
+  files: List<NamedFile> = [
+    ("p", `policy f(n: number) { accept } policy g { reject }`),
+    ("r", good_routes),
+  ]
+  expect result_of("run p -r r", files) == refusal(
+    2,
+    "routepick: there's no policy named `main` (choose the outermost one with --policy)",
+  )
+  expect result_of("run p -r r -p f", files)
+    == refusal(2, "routepick: `f` has parameters, so it can't be the outermost policy")
+  expect result_of("run p -r r -b -p g", files)
+    == CommandResult { stdout: "::/0: no route was accepted\n  a (r:1) was rejected at p:1\n" }
 }
 
 test "a route that fails doesn't stop the other destinations" with scenarios {
-  with_files(`policy main { preference -= 2 accept }`, "{good_routes}a ::/1 preference 2", () => {
-    done = run_command("run p -r r")
-    expect done.exit_code == 3 and done.stderr == "routepick: evaluation failed for 1 destination\n"
-    expect done.stdout.starts_with("::/0: no winner") and done.stdout.contains("::/1: a wins")
-  })
+  files: List<NamedFile> = [
+    ("p", `policy main { preference -= 2 accept }`),
+    ("r", "{good_routes}a ::/1 preference 2"),
+  ]
+  done = result_of("run p -r r", files)
+  expect done.exit_code == 3 and done.stderr == "routepick: evaluation failed for 1 destination\n"
+  expect done.stdout.starts_with("::/0: no winner") and done.stdout.contains("::/1: a wins")
 }
 
 test "missing and empty input" with scenarios {
-  with_files(`policy main { accept }`, "# none yet", () => {
-    expect run_command("run p -r r") == CommandResult { stdout: "There are no routes.\n" }
-    expect run_command(each("check x", "run p -r x"))
-      == refusal(2, "routepick: \"x\": no such file or folder")
-    expect run_command(each("", "check", "run p", "run -r r")).exit_code == 2
-  })
+  files: List<NamedFile> = [("p", accepting), ("r", "# none yet")]
+  expect result_of("run p -r r", files) == CommandResult { stdout: "There are no routes.\n" }
+  expect result_of(each("check x", "run p -r x"), files)
+    == refusal(2, "routepick: \"x\": no such file or folder")
+  expect result_of(each("", "check", "run p", "run -r r"), files).exit_code == 2
 }
 
 test "a reader that goes away ends the tool with 141" with scenarios {
-  with_files(`policy main { accept }`, good_routes, () => {
+  on_machine([("p", accepting), ("r", good_routes)], () => {
     process = start_command("run p -r r")
     process.close_output()
     expect process.wait_for_exit(1m) == 141
   })
 }
 
-// Runs random policies on random routes, and returns what was printed.
-fn compare_with_model(seed: u64, are_tied: Bool = false) -> Text {
-  trial = random_cases.valid(seed, are_tied)
-  for (name, text) in trial.files { write_file(name, text) }
-  expect run_command(trial.command) == trial.expected
-  trial.expected.stdout
-}
-
 test "the explanation agrees with the model" (seed: u64) with scenarios {
-  scenarios.run(main, autostart: false, () => { _ = compare_with_model(seed) })
+  _ = expect_as_model(random_cases.valid(seed))
 }
 
 test "so do a thousand fixed cases, which reach every kind of outcome" with scenarios {
   set_time_limit(120s)
-  scenarios.run(main, autostart: false, () => {
-    texts = List.filled_by(1000, seed => compare_with_model(u64(seed)))
-    for phrase in [
-      "[kept]", "[discarded]", "by preference", "by path length", "by name", "only route",
-      "no route", "on reject", "so p1 accepts", "else if", "because", ") -> ", "would be -",
-      "64-bit", "[unsettled]", "decline at p:", "decline at q:", "\n\n::/0: ", "\n\n10.0.0.0/16: ",
-    ] {
-      expect texts.count(text => text.contains(phrase)) >= 20
-    }
-  })
+  texts = List.filled_by(1000, seed => expect_as_model(random_cases.valid(u64(seed))))
+  for phrase in [
+    "[kept]", "[discarded]", "by preference", "by path length", "by name", "only route",
+    "no route", "on reject", "so p1 accepts", "else if", "because", ") -> ", "would be -",
+    "64-bit", "[unsettled]", "decline at p:", "decline at q:", "\n\n::/0: ", "\n\n10.0.0.0/16: ",
+  ] {
+    expect texts.count(text => text.contains(phrase)) >= 20
+  }
 }
 
 // These are all that Unicode counts as line breaks, so an editor may show any of them as one.
 test "however a file's lines end, it's explained as it looks or refused" (seed: u64)
     with scenarios {
   ending = each("\n", "\r\n", "\r", "\u{b}", "\u{c}", "\u{85}", "\u{2028}", "\u{2029}")
-  scenarios.run(main, autostart: false, () => {
-    trial = random_cases.valid(seed)
-    for (name, text) in trial.files { write_file(name, text) }
-    for (name, text) in trial.files {
-      write_file(name, text.lines().map(line => "{line}{ending}").join(""))
-      done = run_command(trial.command)
-      if ending.has('\n') or done.exit_code != 1 {
-        expect done == trial.expected
-      } else {
-        expect done.stdout == "" and done.stderr.starts_with("{name}:1:")
-      }
-
-      write_file(name, text)
+  trial = random_cases.valid(seed)
+  for at, (name, text) in trial.files {
+    var files = copy trial.files
+    files[at] = (name, text.lines().map(line => "{line}{ending}").join(""))
+    done = result_of(trial.command, files)
+    if ending.has('\n') or done.exit_code != 1 {
+      expect done == trial.expected
+    } else {
+      expect done.stdout == "" and done.stderr.starts_with("{name}:1:")
     }
-  })
+  }
 }
 
 fn expect_refusal(seed: u64) {
   trial = random_cases.flawed(seed)
-  for (name, text) in trial.files { write_file(name, text) }
-  done = run_command(trial.command)
+  done = result_of(trial.command, trial.files)
   expect done.exit_code == 1 and done.stdout == ""
   lines = done.stderr.lines()
   expect lines[0].starts_with("{trial.place}:") and lines[0].ends_with(": {trial.message}")
@@ -177,28 +159,16 @@ fn expect_refusal(seed: u64) {
 }
 
 test "a mistake in any block is reported at its own line" (seed: u64) with scenarios {
-  scenarios.run(main, autostart: false, () => expect_refusal(seed))
+  expect_refusal(seed)
 }
 
 test "so it is in five hundred fixed cases" with scenarios {
   set_time_limit(120s)
-  scenarios.run(main, autostart: false, () => for seed in 0..500 { expect_refusal(u64(seed)) })
-}
-
-const accepting = `policy main { accept }`
-
-// Runs a command on a machine that has just these files.
-fn result_of(command: Str, files: [(Str, Str)]) -> CommandResult {
-  var done = CommandResult {}
-  scenarios.run(main, autostart: false, files: files.map(x => (x.0, x.1.bytes)), () => {
-    done = run_command(command)
-  })
-
-  done
+  for seed in 0..500 { expect_refusal(u64(seed)) }
 }
 
 test "a comparison explains what changed, and then counts it" with scenarios {
-  files: List<(Str, Str)> = [
+  files: List<NamedFile> = [
     ("both", `policy main { if destination in dropped { reject } accept }`),
     ("old", `let dropped: prefix_set = {}`),
     ("new", `let dropped: prefix_set = {::/0}`),
@@ -218,7 +188,7 @@ test "a comparison explains what changed, and then counts it" with scenarios {
 }
 
 test "both sides' mistakes are reported together, before the routes are read" with scenarios {
-  files: List<(Str, Str)> = [
+  files: List<NamedFile> = [
     ("both", "let x: number = level\nlet y: bool = 1"),
     ("old", "let level: number = 1\npolicy main \{ call f accept }"),
     ("new", accepting),
@@ -243,7 +213,7 @@ test "both sides' mistakes are reported together, before the routes are read" wi
 }
 
 test "a syntax error on one side doesn't hide a type error on the other" with scenarios {
-  files: List<(Str, Str)> = [("p", "policy"), ("q", "let x: bool = 1")]
+  files: List<NamedFile> = [("p", "policy"), ("q", "let x: bool = 1")]
   (before, after) = each(("p", "q"), ("q", "p"))
   done = result_of("compare --before {before} --after {after} -r missing", files)
   expect done.exit_code == 1 and done.stdout == ""
@@ -253,7 +223,7 @@ test "a syntax error on one side doesn't hide a type error on the other" with sc
 
 test "a side that lacks the outermost policy is named, unless the other has a mistake"
     with scenarios {
-  files: List<(Str, Str)> = [("p", accepting), ("empty", ""), ("bad", "let"), ("r", good_routes)]
+  files: List<NamedFile> = [("p", accepting), ("empty", ""), ("bad", "let"), ("r", good_routes)]
   message = "there's no policy named `main` (choose the outermost one with --policy)"
   expect result_of("compare --before empty --after p -r r", files)
     == refusal(2, "routepick: before: {message}")
@@ -263,7 +233,7 @@ test "a side that lacks the outermost policy is named, unless the other has a mi
 }
 
 test "a comparison refuses bad routes and missing files as a run does" with scenarios {
-  files: List<(Str, Str)> = [("p", accepting), ("r", "{good_routes}b ::/0 preference x")]
+  files: List<NamedFile> = [("p", accepting), ("r", "{good_routes}b ::/0 preference x")]
   expect result_of("compare --before p --after p -r r", files) == result_of("run p -r r", files)
   for arguments in [
     "x --before p --after p -r r",
@@ -288,7 +258,7 @@ test "a comparison needs both sides and the routes" with scenarios {
 
 test "a comparison of no routes is refused, but only if nothing else is wrong" with scenarios {
   routes = each("", "\n \r\n", "\u{feff}# none yet\n")
-  files: List<(Str, Str)> = [("p", accepting), ("bad", "let"), ("r", routes)]
+  files: List<NamedFile> = [("p", accepting), ("bad", "let"), ("r", routes)]
   command = "compare --before p -r r{each("", " --brief")}"
   expect result_of("{command} --after p", files)
     == refusal(2, `routepick: "r": there are no routes to compare`)
@@ -296,7 +266,7 @@ test "a comparison of no routes is refused, but only if nothing else is wrong" w
   expect result_of("{command} --after p -p edge", files).stderr.contains("no policy named `edge`")
 }
 
-const two_tables: List<(Text, Text)> = [
+const two_tables: List<NamedFile> = [
   ("old", "policy main \{ accept }\npolicy edge \{ reject }"),
   ("new", `policy main { if destination == 192.0.2.0/24 { reject } accept }`),
   ("v4", "a 192.0.2.0/24 preference 100 path 1"),
@@ -304,28 +274,25 @@ const two_tables: List<(Text, Text)> = [
 ]
 
 test "a second --routes or --policy is refused, however it's spelled" with scenarios {
-  scenarios.run(main, autostart: false, () => {
-    for (name, text) in two_tables { write_file(name, text) }
-    command = each("run old", "compare --before old --after new")
-    for (name, first, second, rest) in [
-      ("routes", "v4", "v6", "-b"),
-      ("routes", "v6", "v6", "-b"),
-      ("policy", "edge", "main", "-r v6"),
-      ("policy", "main", "main", "-r v6"),
-    ] {
-      spellings = ["--{name} ", "--{name}=", "-{name[..1]} ", "-{name[..1]}", "-b{name[..1]} "]
-      for one in spellings {
-        for other in spellings {
-          expect run_command("{command} {one}{first} {rest} {other}{second}")
-            == refusal(2, "routepick: --{name} was given twice (see --help)")
-        }
+  command = each("run old", "compare --before old --after new")
+  for (name, first, second, rest) in [
+    ("routes", "v4", "v6", "-b"),
+    ("routes", "v6", "v6", "-b"),
+    ("policy", "edge", "main", "-r v6"),
+    ("policy", "main", "main", "-r v6"),
+  ] {
+    spellings = ["--{name} ", "--{name}=", "-{name[..1]} ", "-{name[..1]}", "-b{name[..1]} "]
+    for one in spellings {
+      for other in spellings {
+        expect result_of("{command} {one}{first} {rest} {other}{second}", two_tables)
+          == refusal(2, "routepick: --{name} was given twice (see --help)")
       }
     }
-  })
+  }
 }
 
 test "the other options may be repeated" with scenarios {
-  files: List<(Str, Str)> = [("p", accepting), ("q", ""), ("r", good_routes)]
+  files: List<NamedFile> = [("p", accepting), ("q", ""), ("r", good_routes)]
   command = each("run p", "compare --before p --before q --after p --after q")
   expect result_of("{command} -r r --brief -b", files).exit_code == 0
 }
@@ -335,14 +302,12 @@ fn as_lines(text: Str) -> Text {
 }
 
 fn expect_example(example: Example) {
-  scenarios.run(main, autostart: false, () => {
-    for (name, text) in example.files { write_file(name, as_lines(text)) }
-    expect run_command(example.command) == CommandResult {
-      exit_code: example.exit_code,
-      stdout: as_lines(example.stdout),
-      stderr: as_lines(example.stderr),
-    }
-  })
+  files: List<NamedFile> = example.files.map(((name, text)) => (name, as_lines(text)))
+  expect result_of(example.command, files) == CommandResult {
+    exit_code: example.exit_code,
+    stdout: as_lines(example.stdout),
+    stderr: as_lines(example.stderr),
+  }
 }
 
 test "the owner's examples of the language come out to the letter" with scenarios {
@@ -363,50 +328,37 @@ test "a policy can't read or change the med" with scenarios {
   expect done.exit_code == 1 and done.stderr.starts_with("p:1:")
 }
 
-// Compares random policies on random routes, and returns what was printed.
-fn expect_comparison(seed: u64, are_tied: Bool = false) -> Text {
-  trial = random_cases.comparison(seed, are_tied)
-  for (name, text) in trial.files { write_file(name, text) }
-  expect run_command(trial.command) == trial.expected
-  trial.expected.stdout
-}
-
 test "a comparison agrees with the model" (seed: u64) with scenarios {
-  scenarios.run(main, autostart: false, () => { _ = expect_comparison(seed) })
+  _ = expect_as_model(random_cases.comparison(seed))
 }
 
 test "so do a thousand fixed comparisons, which reach every kind of line" with scenarios {
   set_time_limit(120s)
-  scenarios.run(main, autostart: false, () => {
-    texts = List.filled_by(1000, seed => expect_comparison(u64(seed)))
-    for phrase in [
-      ": unknown\n", ": lost\n", ": gained\n", ": moved\n", ": altered\n", ": backups\n",
-      "unchanged 1", "by preference", "by path length", "by name", "wins alone", "verdict: failed",
-      "now failed", "verdict: declined", "now rejected", " path: ", " communities: ", " (r:",
-      ", p:", ", t:",
-    ] {
-      expect texts.count(text => text.contains(phrase)) >= 10
-    }
-  })
+  texts = List.filled_by(1000, seed => expect_as_model(random_cases.comparison(u64(seed))))
+  for phrase in [
+    ": unknown\n", ": lost\n", ": gained\n", ": moved\n", ": altered\n", ": backups\n",
+    "unchanged 1", "by preference", "by path length", "by name", "wins alone", "verdict: failed",
+    "now failed", "verdict: declined", "now rejected", " path: ", " communities: ", " (r:",
+    ", p:", ", t:",
+  ] {
+    expect texts.count(text => text.contains(phrase)) >= 10
+  }
 }
 
 test "both commands agree with the model on routes that arrive tied" (seed: u64) with scenarios {
-  scenarios.run(main, autostart: false, () => {
-    _ = compare_with_model(seed, are_tied: true)
-    _ = expect_comparison(seed, are_tied: true)
-  })
+  _ = expect_as_model(random_cases.valid(seed, are_tied: true))
+  _ = expect_as_model(random_cases.comparison(seed, are_tied: true))
 }
 
 test "so they do in three hundred fixed cases, where the med often has a part" with scenarios {
   set_time_limit(120s)
-  scenarios.run(main, autostart: false, () => {
-    runs = List.filled_by(300, seed => compare_with_model(u64(seed), are_tied: true))
-    expect runs.count(text => text.contains(", by med")) >= 20
-    expect runs.count(text => text.contains("loses by med") and not text.contains(", by med")) >= 20
+  runs = List.filled_by(300, seed => expect_as_model(random_cases.valid(u64(seed), are_tied: true)))
+  expect runs.count(text => text.contains(", by med")) >= 20
+  expect runs.count(text => text.contains("loses by med") and not text.contains(", by med")) >= 20
 
-    comparisons = List.filled_by(300, seed => expect_comparison(u64(seed), are_tied: true))
-    expect comparisons.count(text => text.contains("by med")) >= 20
-  })
+  comparisons =
+    List.filled_by(300, seed => expect_as_model(random_cases.comparison(u64(seed), are_tied: true)))
+  expect comparisons.count(text => text.contains("by med")) >= 20
 }
 
 test "a mistake in any block of either side, or both, stops a comparison" (seed: u64)
@@ -416,10 +368,9 @@ test "a mistake in any block of either side, or both, stops a comparison" (seed:
     ("after", "--before sound --after p --after q"),
     ("before and after", "p --before q --after q"),
   )
-  scenarios.run(main, autostart: false, files: [("sound", `policy p0 { accept }`)], () => {
-    for (name, text) in random_cases.flawed(seed).files { write_file(name, text) }
-    alone = run_command("run p q -r r -p p0")
-    expect run_command("compare {sides} -r r -p p0")
-      == CommandResult { exit_code: 1, stderr: "{heading}:\n{alone.stderr}" }
-  })
+  var files = random_cases.flawed(seed).files
+  files.push(("sound", `policy p0 { accept }`))
+  alone = result_of("run p q -r r -p p0", files)
+  expect result_of("compare {sides} -r r -p p0", files)
+    == CommandResult { exit_code: 1, stderr: "{heading}:\n{alone.stderr}" }
 }
