@@ -110,7 +110,7 @@ test "a member of the wrong type is blamed alone, wherever it is" (
   }
 }
 
-test "nor is a set blamed for a mistake that hides its type" (choices: MemberChoices) {
+test "a set isn't blamed for a mistake that hides its type" (choices: MemberChoices) {
   for (_, members, _) in set_types {
     set = set_text(choices.map(choice => members.get(choice) else "\{}"))
     for statement in ["if nothing in {set} \{}", "call nothing({set})"] {

@@ -88,7 +88,7 @@ fn compare_with_model(seed: u64) -> Text {
 
 test "a random condition has the model's answer" (seed: u64) { _ = compare_with_model(seed) }
 
-test "so do fixed ones, among which each comparison is both true and false" {
+test "fixed conditions have the model's answers, and make each comparison both true and false" {
   set_time_limit(120s)
   tried = Set.of(List.filled_by(3000, seed => compare_with_model(u64(seed))))
   for (kind, operators, _) in random_terms.comparisons {

@@ -35,7 +35,7 @@ test "an empty set takes the type that its place needs" {
   expect typed(`[AS1] matches /!{}/`) == "true"
 }
 
-test "so does one that's the first member of another set" {
+test "an empty set that's the first member of another takes that one's type" {
   expect typed(each(`AS1 in {{}, AS1}`, `::/0 in {{{}}, ::/0}`, `[AS1] matches /{{}, AS1}/`))
     == "true"
 }
