@@ -1,88 +1,70 @@
 # routepick
 
-Tries routing policies on candidate routes before they reach a router. It says which route wins to
-each destination and why, citing source lines, and shows which changes were kept and which were
-rolled back. It also compares the policies before and after a change.
+routepick lets a network engineer try routing policies on candidate routes before changing a router.
+It says which route wins to each destination and why, citing source lines, and it shows which changes
+were kept and which were rolled back. It can also compare the policies before and after an edit.
 
-Build it with `stet release -o out/routepick`. Then, in examples/:
+## A first run
 
-    ../out/routepick check import.policy sets.policy
+This policy prefers a customer's routes, unless the customer has tagged them with the community
+65535:0. It's in examples/first.policy:
+
+    policy main {
+      call prefer_customer(200)
+      accept
+    }
+
+    policy prefer_customer(level: number) {
+      if not path matches /AS64501 .*/ { decline }
+      preference = level
+      if 65535:0 in communities { decline }  # The link is being drained.
+      accept
+    }
+
+There are two routes to one destination in examples/first-routes.txt:
+
+    customer  203.0.113.0/24  preference 100  path 64501 64503 64511  communities 65535:0
+    transit   203.0.113.0/24  preference 100  path 64496 64511
+
+Build the program with `stet release -o out/routepick`. Then go to examples/, and run this command:
+
+    ../out/routepick run first.policy --routes first-routes.txt
+
+It prints the winner, and then the steps that each route went through:
+
+    203.0.113.0/24: transit wins
+      Decided against the runner-up, customer, by path length: 2 is shorter than 3. Both have preference 100.
+        preference of transit: 100 (first-routes.txt:2)
+        preference of customer: 100 (first-routes.txt:1)
+        path length of transit: 2 (first-routes.txt:2)
+        path length of customer: 3 (first-routes.txt:1)
+
+      customer (first-routes.txt:1) was accepted at first.policy:3, but loses by path length: 2 is shorter than 3
+        arrives         preference 100, path [AS64501, AS64503, AS64511], communities {65535:0}
+        first.policy:2  call prefer_customer(200)
+        first.policy:7    if not path matches /AS64501 .*/: false
+        first.policy:7      because path matches /AS64501 .*/ is true (path is [AS64501, AS64503, AS64511])
+        first.policy:8    [discarded] preference = level: 100 -> 200, undone by the decline at first.policy:9
+        first.policy:9    if 65535:0 in communities: true (communities is {65535:0})
+        first.policy:9    prefer_customer declines
+        first.policy:3  main accepts
+        ends            preference 100, path [AS64501, AS64503, AS64511], communities {65535:0}
+
+      transit (first-routes.txt:2) was accepted at first.policy:3, and wins
+        arrives         preference 100, path [AS64496, AS64511], communities {}
+        first.policy:2  call prefer_customer(200)
+        first.policy:7    if not path matches /AS64501 .*/: true
+        first.policy:7      because path matches /AS64501 .*/ is false (path is [AS64496, AS64511])
+        first.policy:7    prefer_customer declines
+        first.policy:3  main accepts
+        ends            preference 100, path [AS64496, AS64511], communities {}
+
+Line 8 raised the customer's preference to 200, but the subpolicy then declined, and that rolled the
+change back. So both routes end with preference 100, and the shorter path wins.
+
+For a larger example, [examples/explanation.txt](examples/explanation.txt) has the output of this command:
+
     ../out/routepick run import.policy sets.policy --routes routes.txt
-
-The second prints [examples/explanation.txt](examples/explanation.txt), which has lines like these:
-
-    203.0.113.0/24: transit-a wins
-      Decided against the runner-up, customer, by path length: 3 is shorter than 4. Both have preference 100.
-        import.policy:22      [discarded] preference = level: 100 -> 200, undone by the decline at import.policy:14
-        import.policy:23      mark accepts
-        import.policy:14    neighbor declines
-
-`--brief` leaves out each route's steps. `--policy NAME` chooses the outermost policy, which is
-otherwise `main`, and can't have parameters. A second `--routes` or `--policy` is refused, in `compare`
-too.
-
-A condition's line gives the values that it compared, but not a policy's own sets, or a sum or difference
-of communities that has more than 100 members. The route's own communities are always shown whole.
-
-| Exit code | Meaning |
-|-|-|
-| 0 | All went well, even if no route was accepted. For `compare`, every destination is unchanged. |
-| 1 | The policies or the routes have mistakes, so no route was evaluated. |
-| 2 | The command line is wrong, a file can't be read, or `compare` has no routes. |
-| 3 | A route's evaluation failed, as when its preference went below 0. Its destination has no winner. |
-| 4 | The output couldn't be written. |
-| 5 | `compare` found a change, and no route failed. |
-| 141 | What was reading the output stopped early, as `head` does. |
-
-## Comparing before and after a change
-
-`compare` shows just what an edit would change, and why. In examples/, new-sets.policy has another
-`drain` community, and one bogon fewer:
-
-    ../out/routepick compare import.policy --before sets.policy --after new-sets.policy --routes routes.txt
-
-That prints this, and exits with 5:
-
-    203.0.113.0/24: moved
-      before: transit-a wins over customer by path length: 3 is shorter than 4
-      after: customer wins over transit-a by preference: 200 is higher than 100
-      customer preference: 100 (routes.txt:2), now 200 (import.policy:22)
-      customer communities: {65535:0} (routes.txt:2), now {64500:100, 65535:0} (import.policy:21)
-
-    10.1.0.0/16: gained
-      before: no route was accepted
-      after: transit-a wins alone
-      transit-a verdict: rejected (import.policy:3), now accepted (import.policy:6)
-
-    total 3, unknown 0, lost 0, gained 1, moved 1, altered 0, backups 0, unchanged 1
-    moved from transit-a to customer: 1
-
-`--before` and `--after` are both needed, and may be repeated. The other policy files belong to both
-sides. Each side has its own names, and `--policy` applies to both. The routes may come from a pipe,
-as with `--routes /dev/stdin`.
-
-Each destination gets the first kind that fits, and all but the unchanged are printed.
-
-| Kind | Meaning |
-|-|-|
-| `unknown` | A route fails on either side, or both. The exit code is 3. |
-| `lost` | It has a winner only before. |
-| `gained` | It has a winner only after. |
-| `moved` | A different route wins. |
-| `altered` | The winner ends with a different preference, path or communities. |
-| `backups` | Another route is accepted on just one side. |
-| `unchanged` | Anything else, even if a losing route ends differently, or one that was declined is now rejected. |
-
-The `before` and `after` lines name the winner, the runner-up and the comparison that decided. The
-routes follow, in the order of their file:
-
-- One whose verdicts differ, or that fails on either side, gets a `verdict` line.
-- One that both sides accept gets a line for each attribute that ends differently. Each side cites
-  every kept change to it, in the order made, even one that left it the same, or else the route's
-  own line.
-
-The totals count destinations. A `moved` line follows for each pair of winners, with the largest count
-first, and then by the old name and the new one in ASCII order. `--brief` prints only the totals.
 
 ## Routes
 
@@ -198,6 +180,85 @@ So `/AS1 .*/` was learned from AS1, `/.* AS1/` began there, and `//` is the empt
 makes a range, even with spaces around it, so any two ASes are written `. .`. A long list of ASes is
 much quicker as a set than with `|`.
 
+## Checking and running
+
+`routepick check FILE...` looks for mistakes in policy files, such as type errors and circular calls,
+even in branches that never run. It needs no routes.
+
+`routepick run FILE... --routes FILE` makes the same checks, and then explains each destination.
+`--brief` leaves out each route's steps. `--policy NAME` chooses the outermost policy, which is
+otherwise `main`, and can't have parameters. A second `--routes` or `--policy` is refused.
+
+A condition's line gives the values that it compared, but not a policy's own sets, or a sum or difference
+of communities that has more than 100 members. The route's own communities are always shown whole.
+
+## Comparing before and after a change
+
+`compare` shows just what an edit would change, and why. In examples/, new-sets.policy has another
+`drain` community, and one bogon fewer:
+
+    ../out/routepick compare import.policy --before sets.policy --after new-sets.policy --routes routes.txt
+
+That prints this, and exits with 5:
+
+    203.0.113.0/24: moved
+      before: transit-a wins over customer by path length: 3 is shorter than 4
+      after: customer wins over transit-a by preference: 200 is higher than 100
+      customer preference: 100 (routes.txt:2), now 200 (import.policy:22)
+      customer communities: {65535:0} (routes.txt:2), now {64500:100, 65535:0} (import.policy:21)
+
+    10.1.0.0/16: gained
+      before: no route was accepted
+      after: transit-a wins alone
+      transit-a verdict: rejected (import.policy:3), now accepted (import.policy:6)
+
+    total 3, unknown 0, lost 0, gained 1, moved 1, altered 0, backups 0, unchanged 1
+    moved from transit-a to customer: 1
+
+`--before` and `--after` are both needed. The other policy files belong to both sides.
+
+**Each `--before` and `--after` takes one file.** So `--before old/*.policy` doesn't do what it seems
+to: only the first of those files is kept to that side, and the rest go to both. Repeat the option
+instead, as in `--before old/a.policy --before old/b.policy`.
+
+Each side has its own names, and `--policy` applies to both. As in `run`, a second `--routes` or
+`--policy` is refused. The routes may come from a pipe, as with `--routes /dev/stdin`.
+
+Each destination gets the first kind that fits, and all but the unchanged are printed.
+
+| Kind | Meaning |
+|-|-|
+| `unknown` | A route fails on either side, or both. The exit code is 3. |
+| `lost` | It has a winner only before. |
+| `gained` | It has a winner only after. |
+| `moved` | A different route wins. |
+| `altered` | The winner ends with a different preference, path or communities. |
+| `backups` | Another route is accepted on just one side. |
+| `unchanged` | Anything else, even if a losing route ends differently, or one that was declined is now rejected. |
+
+The `before` and `after` lines name the winner, the runner-up and the comparison that decided. The
+routes follow, in the order of their file:
+
+- One whose verdicts differ, or that fails on either side, gets a `verdict` line.
+- One that both sides accept gets a line for each attribute that ends differently. Each side cites
+  every kept change to it, in the order made, even one that left it the same, or else the route's
+  own line.
+
+The totals count destinations. A `moved` line follows for each pair of winners, with the largest count
+first, and then by the old name and the new one in ASCII order. `--brief` prints only the totals.
+
+## Exit codes
+
+| Exit code | Meaning |
+|-|-|
+| 0 | All went well, even if no route was accepted. For `compare`, every destination is unchanged. |
+| 1 | The policies or the routes have mistakes, so no route was evaluated. |
+| 2 | The command line is wrong, a file can't be read, or `compare` has no routes. |
+| 3 | A route's evaluation failed, as when its preference went below 0. Its destination has no winner. |
+| 4 | The output couldn't be written. |
+| 5 | `compare` found a change, and no route failed. |
+| 141 | What was reading the output stopped early, as `head` does. |
+
 ## Limits
 
 - **A file that's cut short can pass,** if what's left is valid. `compare` refuses a file with no
@@ -220,7 +281,7 @@ much quicker as a set than with `|`.
 ### Proved, for every input
 
 The proofs start from the policies and routes as they were read, and stop before anything is put into
-words. Reading the files and the command line, all that's printed, and the exit code are only tested.
+words. Those on rolling back are about the steps that the evaluator records.
 
 **Rolling back**
 - After a policy declines, the route is exactly the one that was passed to it, and later conditions
@@ -232,9 +293,6 @@ words. Reading the files and the command line, all that's printed, and the exit 
   the changes that weren't discarded.
 - Unless a route fails, its verdict and that verdict's line come from the last `accept`, `reject` or
   `decline` in its steps.
-
-These are about the steps that the evaluator records. That it runs the right statements, and gets
-the right values from them, is only tested.
 
 **Choosing the winner**
 - Each destination is decided among all of its routes and no others, each as the policy left it. No
@@ -253,8 +311,6 @@ the right values from them, is only tested.
   winner and the runner-up go by preference, path length and name alone. A med that's left out is 0,
   so it differs from `med 20`.
 
-The comparison that each of the remaining routes is said to lose by is only tested.
-
 **Checking**
 - No route is evaluated until the policies have passed the checker.
 - Policies that pass have no type error in any constant, assignment, condition or argument, in any
@@ -264,10 +320,6 @@ The comparison that each of the remaining routes is said to lose by is only test
   began, even through branches that never run.
 - An operator that's given the types that it allows returns the type that the checker expects, unless
   a number overflows.
-
-It's only tested that valid policies pass, and that each operator allows the types that are listed
-above. The checker also works out the constant parts of a policy in advance, and it's only tested that
-the policy then means the same.
 
 **Comparing**
 - A destination is unchanged exactly when no route to it fails, both sides accept the same routes, and
@@ -280,30 +332,32 @@ the policy then means the same.
 - No route is parsed or evaluated until both sides have passed the checker.
 - A comparison never succeeds unless it had at least one route.
 
-Which files go to which side, and the counts in the `moved from` lines, are only tested.
-
 ### Only tested
 
-- All that's printed, and every line that's cited. The whole output and the exit code are compared
-  with a plain model's, on random policies in two files and routes to several destinations. Those have
-  constants and parameters of every type, sets, patterns, `else if`, handlers and routes that fail.
-  That also tests that valid policies pass, and the operators' answers. Some runs have routes that
-  all arrive tied, so that their meds matter.
-- The same for `compare`, with sides that differ by a small edit and sides that are unrelated. The
-  comparison above is run as it's shown, and so is one of 900,000 routes. That this costs about two
-  brief runs was measured by hand.
-- That a mistake is reported at its own line, by putting one into any block of a random policy, and
-  at any position in a set.
-- That a constant can't be defined by itself, that constants and parameters can't share a name, that
-  every way through a policy needs a verdict, and that what the checker passes can't crash.
-- Reading policy files, routes and their meds, with each kind of line ending.
-- That looking a route up in a large set is quick, even if the set includes a parameter.
-- That a large set of communities is as quick to test, compare or strip after a few are added or
-  removed, that it gives a plain set's answers, and when a condition leaves it out.
-- That comments don't slow a run.
-- That a second `--routes` or `--policy` is refused.
+- **Reading.** Tests cover the command line, which files go to which side of a comparison, and the
+  reading of policies, routes and meds, with each kind of line ending.
+- **Checking.** Tests show that valid policies pass, that each operator allows the types that are
+  listed above, and that a mistake is reported at its own line. They show that a constant can't be
+  defined by itself, that constants and parameters can't share a name, and that every way through a
+  policy needs a verdict. They also show that a policy means the same once the checker has worked out
+  its constant parts, and that one which passes doesn't crash.
+- **Evaluating.** Tests show that the evaluator runs the right statements and gets the right values,
+  including the answers of operators, sets and patterns.
+- **Reporting.** Tests cover all that's printed, every line that's cited, and the exit code. That
+  includes the comparison that each route behind the runner-up is said to lose by, the counts in the
+  `moved from` lines, and when a condition leaves out a set.
+- **Speed.** Scripts show that looking a route up in a large set is quick, even if the set includes a
+  parameter. They show that a large set of communities is as quick to test, compare or strip after a
+  few are added or removed, and that comments don't slow a run. One compares 900,000 routes. That this
+  costs about two brief runs was measured by hand.
+
+The broadest tests compare the whole output and the exit code of `run` and `compare` with a plain
+model's, on random policies and routes. Those have constants and parameters of every type, sets,
+patterns, handlers, routes that fail and routes that tie. Others put a mistake into any block of a
+random policy. The first run and the comparison on this page are run as they're shown.
 
 ### Checked at run time
 
-That a preference stays in its range, that a number doesn't overflow, that nesting stays within its
-limits, and that a message describes the circle whenever policies are refused for having one.
+The program checks as it runs that a preference stays in its range, that a number doesn't overflow,
+and that nesting stays within its limits. It also checks that a message describes the circle whenever
+policies are refused for having one.

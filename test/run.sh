@@ -24,10 +24,24 @@ expect_exit 0 "$PROGRAM" check import.policy sets.policy
 expect_exit 0 "$PROGRAM" run import.policy sets.policy --routes routes.txt
 diff explanation.txt out
 
-# The comparison in README.md runs as it's shown there.
-readme=$examples/../README.md
-arguments=$(sed -n 's|^    \.\./out/routepick \(compare .*\)|\1|p' "$readme")
-sed -n '/^That prints this/,/^[^ ]/p' "$readme" | sed '1,2d; $d; s/^    //' | sed '$d' > shown
+# Prints the indented block of README.md that follows the line with this text.
+shown_after() {
+  block=$(awk -v text="$1" '
+    is_found && /^[^ ]/ { exit }
+    is_found { print substr($0, 5) }
+    index($0, text) { is_found = 1; getline }' "$examples/../README.md")
+  printf '%s\n' "$block"
+}
+
+# The first run in README.md goes as it's shown there.
+shown_after 'examples/first.policy:' | diff first.policy -
+shown_after 'examples/first-routes.txt:' | diff first-routes.txt -
+expect_exit 0 "$PROGRAM" $(shown_after 'run this command:' | sed 's|^\.\./out/routepick ||')
+shown_after 'It prints the winner' | diff - out
+
+# So does its comparison.
+arguments=$(shown_after 'one bogon fewer:' | sed 's|^\.\./out/routepick ||')
+shown_after 'That prints this' > shown
 expect_exit 5 "$PROGRAM" $arguments
 diff shown out
 

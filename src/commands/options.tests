@@ -11,6 +11,11 @@ test "a comparison needs both sides and the routes" with scenarios {
   expect done.exit_code == 2 and done.stdout == "" and done.stderr.contains("{missing} is needed")
 }
 
+test "--before takes one file, so a second that follows it is on both sides" with scenarios {
+  files: List<NamedFile> = [("p", accepting), ("empty", ""), ("r", good_routes)]
+  expect result_of("compare --before empty p --after empty -r r", files).exit_code == 0
+}
+
 const two_tables: List<NamedFile> = [
   ("old", "policy main \{ accept }\npolicy edge \{ reject }"),
   ("new", `policy main { if destination == 192.0.2.0/24 { reject } accept }`),
