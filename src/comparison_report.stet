@@ -73,7 +73,8 @@ fn verdict(policies: Sources, candidate: Candidate) -> Text {
 
 // Cites each kept change to the attribute, or the route's own line if there's none.
 fn causes(policies: Sources, routes: Sources, candidate: Candidate, attribute: Attribute) -> Text {
-  kept = candidate.evaluation.journal.kept_changes(attribute)
-  places = kept.map(change => policies.cite(change.span))
+  journal = candidate.evaluation.journal
+  var places = List<Text>()
+  journal.each_kept_change(attribute, change => places.push(policies.cite(change.span)))
   if places.is_empty() { routes.cite(candidate.route.span) } else { places.join(", ") }
 }

@@ -89,14 +89,11 @@ pub fn Journal.record(edit self, span: Span, take after: Rewrite) {
   @changes.push(Change { span, before, after })
 }
 
-// The changes to an attribute that no decline undid, in the order that they were made.
-pub fn Journal.kept_changes(self, attribute: Attribute) -> List<read Change> {
-  var kept = List<read Change>()
+// Visits the changes to an attribute that no decline undid, in the order that they were made.
+pub fn Journal.each_kept_change(self, attribute: Attribute, visit: fn(Change)) {
   for change in @changes {
-    if change.undone_by is none and target(change.after) == attribute { kept.push(change) }
+    if change.undone_by is none and target(change.after) == attribute { visit(change) }
   }
-
-  kept
 }
 
 pub fn Journal.savepoint(self) -> Savepoint {

@@ -1,5 +1,11 @@
 fn at(line: Size) -> Span { Span { file: 0, line, start: 0, end: 0 } }
 
+fn kept_lines(journal: Journal, attribute: Attribute) -> List<Int> {
+  var lines = List<Int>()
+  journal.each_kept_change(attribute, change => lines.push(change.span.line))
+  lines
+}
+
 test "a rollback undoes the changes since its savepoint, and each names the first that undid it" {
   var journal = Journal(Attributes { preference: 100, path: [1], communities: Set() })
   journal.record(at(1), :preference(110))
@@ -15,7 +21,7 @@ test "a rollback undoes the changes since its savepoint, and each names the firs
   journal.roll_back(outer, at(6))
   expect journal.current == Attributes { preference: 110, path: [1], communities: Set() }
   expect journal.changes.map(change => change.undone_by?.line) == [none, 6, 4, 6]
-  expect journal.kept_changes(:preference).map(change => change.span.line) == [1]
-  expect journal.kept_changes(:path).is_empty()
+  expect kept_lines(journal, :preference) == [1]
+  expect kept_lines(journal, :path).is_empty()
   expect journal.changes[2].before == :preference(110)
 }

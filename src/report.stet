@@ -44,9 +44,9 @@ fn why(sources: Sources, candidates: [Candidate], entries: [Entry], choice: Choi
   }
 
   var text = "  Decided against the runner-up, {second.name}, by {advantage(best, second, margin.criterion)}.{tie}\n"
-  for each in [winner, rival] { text.add("    {history(sources, each, :preference)}\n") }
+  for each in [winner, rival] { add_history(edit text, sources, each, :preference) }
   if margin.criterion is not :preference {
-    for each in [winner, rival] { text.add("    {history(sources, each, :path)}\n") }
+    for each in [winner, rival] { add_history(edit text, sources, each, :path) }
   }
 
   if margin.criterion is :med {
@@ -70,16 +70,16 @@ pub fn advantage(winner: Entry, loser: Entry, criterion: Criterion) -> Text {
 }
 
 // Cites the route's own line, and each kept change. A discarded one had no part in the result.
-fn history(sources: Sources, candidate: Candidate, attribute: Attribute) -> Text {
+fn add_history(edit text: Text, sources: Sources, candidate: Candidate, attribute: Attribute) {
   Candidate { route, evaluation } = candidate
   (noun, arrived) = measure(Rewrite.of(route.attributes, attribute))
-  var text = "{noun} of {route.name}: {arrived} ({sources.cite(route.span)})"
-  for change in evaluation.journal.kept_changes(attribute) {
+  text.add("    {noun} of {route.name}: {arrived} ({sources.cite(route.span)})")
+  evaluation.journal.each_kept_change(attribute, change => {
     (_, changed) = measure(change.after)
     text.add(" -> {changed} ({sources.cite(change.span)})")
-  }
+  })
 
-  text
+  text.add("\n")
 }
 
 // What routes are ranked by in this attribute, and how much of it there is.
